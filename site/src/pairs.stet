@@ -22,3 +22,16 @@ pub fn pairs_of(text: Str) -> List<Pair> {
 
 // Every pair in these words, once for each time that it occurs.
 pub fn pairs_in(words: [Text]) -> List<Pair> { words.flat_map(word => pairs_of(word)) }
+
+// Each item once, in the order that they first appear.
+pub fn distinct<T: Equal + Copy + Owned>(items: [T]) -> List<T> {
+  claim every item in items { result.has(item) }
+  claim every item in result { items.has(item) }
+
+  var kept = List<T>()
+  for item in items {
+    if not kept.has(item) { kept.push(item) }
+  }
+
+  kept
+}
