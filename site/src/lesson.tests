@@ -1,0 +1,26 @@
+test "the target's own words are refused, but a word that only contains one isn't" {
+  var lesson = Lesson("THE CAT SAT")
+  expect not lesson.add("THE") and not lesson.add("CAT") and not lesson.add("SAT")
+  expect lesson.add("THEM") and lesson.add("AT")
+  expect lesson.words == ["THEM", "AT"]
+}
+
+test "a lesson keeps the first eight different words that are on the list" {
+  words: List<Text> = words_of("AN XYZZY AN CAT an BE DO GO HE IF ME NO ON")
+  expect Lesson("THE CAT SAT", words).words == words_of("AN BE DO GO HE IF ME NO")
+}
+
+test "removing a word keeps the others in order" {
+  var lesson = Lesson("HI", words_of("BE DO GO"))
+  lesson.remove("BE")
+  lesson.remove("ZOO")
+  expect lesson.words == ["DO", "GO"]
+}
+
+test "the words on offer are just those that a lesson takes" {
+  allowed = allowed_words("THE CAT SAT")
+  for word in all_words {
+    var lesson = Lesson("THE CAT SAT")
+    expect lesson.add(word) == allowed.has(word)
+  }
+}
