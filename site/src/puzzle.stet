@@ -1,0 +1,58 @@
+// A puzzle is a target sentence that's known to be possible, with the coach's lesson to show it.
+import ./fraction { Fraction }
+import ./lesson { Lesson, lesson_size, words_of }
+import ./pairs { pairs_in, pairs_of }
+
+pub type Puzzle { pub readonly coach: Lesson, pub readonly par: Fraction }
+  // Every target can be made possible with eight words.
+  claim @coach.words.size == lesson_size
+  claim every pair in pairs_of(@coach.target) { pairs_in(@coach.words).has(pair) }
+
+// This is the only way to make a puzzle. It's none unless the words make the target possible.
+pub fn Puzzle.of(target: Str, coach_words: [Text]) -> Puzzle? {
+  claim if result is some(puzzle) { puzzle.coach.target == target }
+
+  coach = Lesson(target, coach_words)
+  if not coach.is_full() { return none }
+  :possible(par) = coach.odds() else return none
+  Puzzle { coach, par }
+}
+
+pub fn Puzzle.target(self) -> Str { @coach.target }
+
+// The coach's words are the best that 1,500 rounds of `propose_words` found.
+pub fn built_in() -> List<Puzzle> {
+  [
+    solved("THE CAT SAT", "BAT CAKE CAME HEAT SAFE SAME THAT THEM"),
+    solved("THE END", "AND BAND BEND ENJOY EYE HE THEM THEN"),
+    solved("GO BANANAS", "AS BANANA DO ECHO GOLD GOLF GOT HERO"),
+    solved("MAKE IT SO", "ALSO BAKE ITCH MANGO MAT SHAKE SNAKE SOFT"),
+    solved("I LOVE YOU", "ICE IF LOUD MENU MOVE SKI TAXI YOUR"),
+    solved("THE RAIN IN SPAIN", "BRAIN INN RACE ROBE SPA THEM THEN TRAIN"),
+    solved("THE QUICK BROWN FOX", "AGE BOX BRICK BROW DOWN FOAM QUIZ THEM"),
+    solved("MONKEY SEE MONKEY DO", "BEE DONKEY KEY MONEY MONK MOUSE SEA SO"),
+    solved("TO BE OR NOT TO BE", "BEE BELT NO NOR OLIVE PHOTO TOE TOO"),
+  ]
+}
+
+fn solved(target: Str, coach_words: Str) -> Puzzle {
+  Puzzle.of(target, words_of(coach_words)) else panic("the coach's words don't solve {target}")
+}
+
+pub type Bananas = Int where 0 <= it <= 3
+
+// The odds that earn a second banana and a third. The first is for any odds above zero.
+pub fn Puzzle.odds_for_two(self) -> Fraction { @par.times(Fraction(1, 10)) }
+pub fn Puzzle.odds_for_three(self) -> Fraction { @par.times(Fraction(1, 2)) }
+
+// Only a lesson of all eight words earns bananas, since a short one has fewer wrong turns to avoid.
+pub fn Puzzle.bananas_for(self, lesson: Lesson) -> Bananas {
+  claim (result > 0)
+    == (lesson.words.size == lesson_size
+      and every pair in pairs_of(lesson.target) { pairs_in(lesson.words).has(pair) })
+
+  :possible(odds) = lesson.odds() else return 0
+  if not lesson.is_full() { return 0 }
+  if odds.is_less_than(@odds_for_two()) { return 1 }
+  if odds.is_less_than(@odds_for_three()) { 2 } else { 3 }
+}
