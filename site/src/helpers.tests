@@ -1,0 +1,15 @@
+import test_tabs { BrowserTab, css }
+
+// Finds each word in the list and adds it.
+pub fn teach(tab: BrowserTab, words: Str) {
+  for word in words.words() {
+    tab.type("Search the word list", word)
+    tab.click("Add {word}")
+  }
+
+  tab.type("Search the word list", "")
+}
+
+pub fn text_of(tab: BrowserTab, selector: Str) -> Text { tab.texts(css(selector)).join(" | ") }
+
+pub fn lesson_shown(tab: BrowserTab) -> Text { tab.texts(css(".tray .letters")).join(" ") }

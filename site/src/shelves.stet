@@ -1,0 +1,30 @@
+// Arranges the words on offer, by how much of the target each one teaches.
+import ./lesson { allowed_words }
+import ./pairs { Pair, distinct, pairs_of }
+
+pub data Shelf { key pair_count: Int, words: List<Text> }
+
+// How many of these pairs the word has. A pair that's listed twice counts once.
+pub fn count_taught(word: Str, pairs: [Pair]) -> Int {
+  distinct(pairs_of(word)).count(pair => pairs.has(pair))
+}
+
+// The most useful words come first. The order doesn't depend on the lesson, so nothing moves under
+// the pointer when a word is chosen.
+pub fn ranked_words(target: Str) -> List<Text> {
+  route = pairs_of(target)
+  scored = allowed_words(target).map(word => (-count_taught(word, route), word))
+  scored.sorted().map(((_, word)) => word)
+}
+
+// Groups words that are already ranked.
+pub fn shelve(words: [Text], route: [Pair]) -> List<Shelf> {
+  var shelves = List<Shelf>()
+  for word in words {
+    pair_count = count_taught(word, route)
+    if shelves.last()?.pair_count != pair_count { shelves.push(Shelf { pair_count, words: [] }) }
+    shelves[shelves.size - 1].words.push(word)
+  }
+
+  shelves
+}

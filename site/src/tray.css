@@ -1,0 +1,23 @@
+header { display: flex; align-items: center; justify-content: space-between }
+
+.tray {
+  display: grid;
+  grid-template-columns: repeat(4, minmax(0, 1fr));
+  gap: 6px;
+  margin: 0;
+  padding: 0;
+  list-style: none;
+  outline: none;
+}
+
+li { display: grid; height: 2.6rem; margin: 0 }
+
+.vacant {
+  place-items: center;
+  border: 1.5px dashed var(--line);
+  border-radius: 7px;
+  color: var(--faint);
+  font-family: var(--typewriter);
+}
+
+.forecast { margin: 0; color: var(--faint); font-size: 0.875rem }

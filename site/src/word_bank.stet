@@ -1,0 +1,54 @@
+// The list that practice words are chosen from.
+import ./game
+import ./lesson { words_of }
+import ./odds { missing_pairs }
+import ./shelves { count_taught, ranked_words, shelve }
+import ./word_card { WordCard }
+
+// A short list is quicker to draw and to tab through, and the best words are at its top.
+const short_list_size = 90
+
+pub view WordBank() {
+  var search = ""
+  var shows_all = false
+
+  live letters = @search.trim().upper_ascii()
+  live ranked = ranked_words(game.target)
+  live matches = @ranked.filter(word => word.contains(@letters))
+  live shown_count = if @shows_all { @matches.size } else { min(@matches.size, short_list_size) }
+  live missing = missing_pairs(game.target, game.habits)
+
+  <input
+    type="search"
+    aria-label="Search the word list"
+    placeholder="Search {@ranked.size} words"
+    autocomplete="off"
+    value={edit @search}
+  />
+  <div class="bank">
+    if words_of(game.target).has(@letters) {
+      <p class="notice">"{@letters} is in the target, so it's forbidden."</p>
+    } else if @matches.is_empty() {
+      <p class="notice">"No word on the list has those letters."</p>
+    }
+    for shelf in shelve(@matches[..@shown_count], game.route) {
+      <h3>{shelf_title(shelf.pair_count)}</h3>
+      <div class="shelf">
+        for word in shelf.words {
+          <WordCard
+            word={word}
+            label={if game.lesson.words.has(word) { "Put back {word}" } else { "Add {word}" }}
+            new_pairs={count_taught(word, @missing)}
+          />
+        }
+      </div>
+    }
+    if @shown_count < @matches.size {
+      <button class="small" on.click={@shows_all = true}>"Show all {@matches.size} words"</button>
+    }
+  </div>
+}
+
+fn shelf_title(pair_count: Int) -> Text {
+  "With {if pair_count == 0 { "none" } else { "{pair_count}" }} of the target's pairs"
+}
