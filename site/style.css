@@ -22,7 +22,7 @@
   --missing: light-dark(#c22f45, #ff8494);
 }
 
-body { background: var(--page); color: var(--ink) }
+html, body { background: var(--page); color: var(--ink) }
 h2 { margin: 0; font: 700 1.15rem/1.3 var(--font-heading) }
 h2 small { margin-left: 0.3em; color: var(--faint); font: 400 0.85rem var(--font-sans) }
 

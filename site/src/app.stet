@@ -1,5 +1,7 @@
 import widgets/toasts
+import widgets/tooltips
 import ./game
+import ./target_keys { TargetKeys }
 import ./tray { Tray }
 import ./word_bank { WordBank }
 
@@ -7,7 +9,10 @@ view Page() {
   <header class="masthead"><h1>"Coaching the Typing Monkey"</h1></header>
   <main>
     <div class="desk">
-      <section class="panel target-panel"><h2>{game.target}</h2></section>
+      <section class="panel target-panel">
+        <h2>"The target " <small>"Click an arrow to find the words that teach it."</small></h2>
+        <TargetKeys/>
+      </section>
       <section class="panel words-panel">
         <Tray/>
         <WordBank key={game.target}/>
@@ -15,4 +20,5 @@ view Page() {
     </div>
   </main>
   <toasts.ToastList/>
+  <tooltips.Tooltips/>
 }

@@ -67,3 +67,33 @@ test "pointing at a word forecasts the odds with it or without it" {
   expect text_of(tab, ".forecast") == "Without THAT: 5 pairs missing"
   expect lesson_shown(tab) == "THAT CAP SAME"
 }
+
+test "each step of the target shows its chance, with starts and ends" {
+  tab = open_tab("/")
+  expect tab.texts(css(".key")).join("") == "THECATSAT"
+  teach(tab, "THAT CAP SAME")
+  expect tab.texts(css(".step")).join(" ") == "1/3 1/2 0 1/1 1/3 1/1 1/3 1/2 1/3 1/1 1/3 1/2"
+  expect tab.attribute(css(".step.missing"), "aria-label") == "H→E: never practiced"
+}
+
+test "clicking a step lists just the words that teach it, until it's clicked again" {
+  tab = open_tab("/")
+  tab.type("Search the word list", "zz")
+  tab.click("start→C: never practiced")
+  expect tab.value("Search the word list") == ""
+  listed = tab.texts(css(".bank .letters"))
+  expect listed.has("CUP") and listed.all(word => word.starts_with("C") and word != "CAT")
+  tab.click("start→C: never practiced")
+  expect tab.is_visible("Add THAT")
+}
+
+test "a pair's list gives way to a search, or to its own button" {
+  tab = open_tab("/")
+  tab.click("H→E: never practiced")
+  expect not tab.is_visible("Add THAT")
+  tab.click("Words with H→E")
+  expect tab.is_visible("Add THAT")
+  tab.click("H→E: never practiced")
+  tab.type("Search the word list", "zoo")
+  expect text_of(tab, ".bank .letters") == "ZOO | ZOOM" and not tab.is_visible("Words with H→E")
+}

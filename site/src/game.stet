@@ -1,8 +1,9 @@
 // The puzzle that's being played, and the lesson that the player has chosen for it.
 import widgets/toasts
 import ./lesson { Lesson }
-import ./pairs { pairs_of }
+import ./pairs { Pair, pairs_of }
 import ./puzzle { built_in }
+import ./shelves { Filter }
 
 pub live puzzle = built_in()[0]
 pub live target: Text = @puzzle.target()
@@ -16,6 +17,15 @@ pub live odds = @lesson.odds()
 pub var considered: Text? = none
 
 pub fn consider(word: Text?) { @considered = word }
+
+pub var filter = Filter.containing("")
+
+pub fn search(letters: Str) { @filter = :containing(letters) }
+
+// Lists the words that teach a pair. Asking for the same pair again lists them all.
+pub fn seek(pair: Pair) {
+  @filter = if @filter == :teaching(pair) { :containing("") } else { :teaching(pair) }
+}
 
 // Adds the word to the lesson, or takes it out if it's there.
 pub fn toggle(word: Str) {

@@ -4,6 +4,16 @@ import ./pairs { Pair, distinct, pairs_of }
 
 pub data Shelf { key pair_count: Int, words: List<Text> }
 
+// The list is narrowed to the words that contain some letters, or to those that teach a pair.
+pub type Filter = containing(Text) | teaching(Pair)
+
+pub fn Filter.allows(self, word: Str) -> Bool {
+  match self {
+    :containing(letters) => word.contains(letters.trim().upper_ascii())
+    :teaching(pair) => pairs_of(word).has(pair)
+  }
+}
+
 // How many of these pairs the word has. A pair that's listed twice counts once.
 pub fn count_taught(word: Str, pairs: [Pair]) -> Int {
   distinct(pairs_of(word)).count(pair => pairs.has(pair))

@@ -1,4 +1,6 @@
-input { width: 100%; max-width: none }
+.finder { display: flex; gap: 6px }
+input { flex: 1; width: 0; max-width: none }
+.sought { border-color: var(--banana-edge); background: var(--banana-soft); color: var(--ink) }
 
 .bank {
   flex: 1 1 17rem;

@@ -1,31 +1,44 @@
 // The list that practice words are chosen from.
+import icons { Icon }
 import ./game
 import ./lesson { words_of }
 import ./odds { missing_pairs }
 import ./shelves { count_taught, ranked_words, shelve }
 import ./word_card { WordCard }
+import ./wording { pair_name }
 
 // A short list is quicker to draw and to tab through, and the best words are at its top.
 const short_list_size = 90
 
 pub view WordBank() {
-  var search = ""
   var shows_all = false
 
+  live search: Text = if game.filter is :containing(typed) { typed } else { "" }
   live letters = @search.trim().upper_ascii()
   live ranked = ranked_words(game.target)
-  live matches = @ranked.filter(word => word.contains(@letters))
+  live matches = @ranked.filter(word => game.filter.allows(word))
   live shown_count = if @shows_all { @matches.size } else { min(@matches.size, short_list_size) }
   live missing = missing_pairs(game.target, game.habits)
 
-  <input
-    type="search"
-    aria-label="Search the word list"
-    placeholder="Search {@ranked.size} words"
-    autocomplete="off"
-    value={edit @search}
-  />
-  <div class="bank">
+  <div class="finder">
+    <input
+      type="search"
+      aria-label="Search the word list"
+      placeholder="Search {@ranked.size} words"
+      autocomplete="off"
+      value={@search}
+      on.input={game.search(value)}
+    />
+    if game.filter is :teaching(pair) {
+      <button class="sought" on.click={game.seek(pair)}>
+        "Words with {pair_name(pair)}"
+        <Icon name={icons.x}/>
+      </button>
+    }
+  </div>
+
+  // The key scrolls the list back to its top when the filter changes.
+  <div class="bank" key={game.filter}>
     if words_of(game.target).has(@letters) {
       <p class="notice">"{@letters} is in the target, so it's forbidden."</p>
     } else if @matches.is_empty() {
