@@ -1,6 +1,7 @@
 import widgets/toasts
 import widgets/tooltips
 import ./game
+import ./scoreboard { Scoreboard }
 import ./target_keys { TargetKeys }
 import ./tray { Tray }
 import ./word_bank { WordBank }
@@ -17,6 +18,7 @@ view Page() {
         <Tray/>
         <WordBank key={game.target}/>
       </section>
+      <section class="panel odds-panel"><Scoreboard/></section>
     </div>
   </main>
   <toasts.ToastList/>

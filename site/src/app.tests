@@ -97,3 +97,53 @@ test "a pair's list gives way to a search, or to its own button" {
   tab.type("Search the word list", "zoo")
   expect text_of(tab, ".bank .letters") == "ZOO | ZOOM" and not tab.is_visible("Words with H→E")
 }
+
+test "odds of zero name every missing pair, and each finds its words" {
+  tab = open_tab("/")
+  expect tab.count(css(".missing-pairs button")) == 10
+  teach(tab, "THAT CAP")
+  expect text_of(tab, ".headline") == "Impossible"
+  expect text_of(tab, ".missing-pairs button") == "H→E | E→end | start→S | S→A"
+  expect text_of(tab, "figcaption") == "I've never seen E come after H."
+
+  // Six of the ten pairs are known, and they share the meter's first 30%.
+  expect (tab.attribute(css(".fill"), "style") else "").contains("width: 18")
+  tab.click("S→A")
+  expect tab.is_visible("Add SAFE") and not tab.is_visible("Add SHE")
+}
+
+test "the odds are shown as an exact fraction, and earn bananas once there are eight words" {
+  tab = open_tab("/")
+  teach(tab, "THAT CAP SAME THEM")
+  expect text_of(tab, ".headline") == "1 in 15,552"
+  expect text_of(tab, ".goal") == "Add 4 more words to earn bananas."
+  expect tab.count(css(".meter .earned")) == 0
+
+  // 27 to the 12th power is 150,094,635,296,999,121.
+  expect text_of(tab, ".untrained") == "Hitting keys blindly, it's about 1 in 150 quadrillion."
+
+  // THE is 2/8·2/3·1/2·1/2, and CAT and SAT are each 1/8·1·1/3·1/3.
+  teach(tab, "BY DO GO NO")
+  expect text_of(tab, ".fraction > span") == "1 | / | 124,416"
+  expect tab.count(css(".meter .earned")) == 1
+  expect text_of(tab, ".goal") == "A second banana takes about 1 in 54,444."
+}
+
+test "better words earn the second banana and the third" {
+  tab = open_tab("/")
+  teach(tab, "THAT THEM CAKE CAME SAFE SAME BAT DO")
+
+  // THE is 2/8·2/4·1/2·4/5, and CAT and SAT are each 2/8·1·2/6·2/4.
+  expect text_of(tab, ".headline") == "1 in 11,520"
+  expect text_of(tab, ".goal") == "A third banana takes about 1 in 10,889."
+  expect tab.count(css(".meter .earned")) == 2
+
+  tab.click("Remove DO")
+  teach(tab, "HEAT")
+
+  // THE is 2/8·2/5·2/3·4/6, and CAT and SAT are each 2/8·1·3/7·3/5.
+  expect text_of(tab, ".fraction > span") == "9 | / | 49,000"
+  expect text_of(tab, ".headline") == "about 1 in 5,444"
+  expect text_of(tab, ".goal") == "You've matched the old coach!"
+  expect tab.count(css(".meter .earned")) == 3
+}

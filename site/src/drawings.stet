@@ -1,0 +1,53 @@
+// The monkey and its bananas.
+import ./remarks { Mood }
+
+// The head is centered on the origin, and is about 130 wide.
+pub view Head(mood: Mood) {
+  <g class="head">
+    for side in [-1, 1] {
+      <circle class="fur" cx={side * 48} cy="0" r="17"/>
+      <circle class="ear" cx={side * 50} cy="1" r="9.5"/>
+    }
+    <path class="fur" d="M -10 -40 q -3 -14 6 -17 q -2 7 3 10 q 3 -10 13 -9 q -6 6 -2 16 Z"/>
+    <ellipse class="fur" rx="45" ry="44"/>
+    <path
+      class="skin"
+      d="M 0 -20 C -10 -34 -35 -30 -34 -8 C -34 -2 -31 2 -29 5 C -40 22 -24 41 0 41 C 24 41 40 22 29 5 C 31 2 34 -2 34 -8 C 35 -30 10 -34 0 -20 Z"
+    />
+    for side in [-1, 1] {
+      <ellipse class="cheek" cx={side * 24} cy="13" rx="6" ry="4"/>
+      <ellipse class="dark" cx={side * 4} cy="8" rx="1.8" ry="2.4"/>
+    }
+    match mood {
+      :puzzled => {
+        <Eyes/>
+        <path class="line" d="M -22 -17 l 12 -1 M 10 -21 q 6 -5 12 0 M -9 26 q 5 -5 10 -2 t 10 -3"/>
+      }
+      :hopeful => {
+        <Eyes/>
+        <path class="line" d="M -15 20 q 15 15 30 0"/>
+      }
+      :delighted => {
+        <path class="line" d="M -22 -5 q 7 -11 14 0 M 8 -5 q 7 -11 14 0"/>
+        <path class="dark" d="M -17 17 q 17 3 34 0 q -2 19 -17 19 t -17 -19 Z"/>
+        <path class="tongue" d="M -9 32 q 9 -9 18 0 q -9 7 -18 0 Z"/>
+      }
+    }
+  </g>
+}
+
+view Eyes() {
+  <g class="eyes">
+    for side in [-1, 1] {
+      <ellipse class="dark" cx={side * 15} cy="-7" rx="5" ry="6"/>
+      <circle fill="white" cx={side * 15 + 2} cy="-9" r="1.7"/>
+    }
+  </g>
+}
+
+pub view Banana(is_earned: Bool) {
+  <svg class="banana" class.earned={is_earned} viewBox="0 0 24 24" aria-hidden="true">
+    <path d="M 17 2 l 3 0.5 l -0.3 3 C 24 14 16 24 4 20.5 Q 1 19 2 16.5 C 10 17.5 17 13 17.2 5.5 Z"/>
+    <path class="ridge" d="M 5 18.6 C 13 20 20 15 19 8"/>
+  </svg>
+}
