@@ -24,3 +24,4 @@ main { display: grid; gap: 14px; max-width: 1432px; margin: 0 auto; padding: 14p
 .target-panel { grid-area: target }
 .words-panel { grid-area: words }
 .odds-panel { grid-area: odds }
+.web-panel { grid-area: web; gap: 4px }

@@ -4,6 +4,7 @@ import ./game
 import ./scoreboard { Scoreboard }
 import ./target_keys { TargetKeys }
 import ./tray { Tray }
+import ./web { Web }
 import ./word_bank { WordBank }
 
 view Page() {
@@ -18,6 +19,7 @@ view Page() {
         <Tray/>
         <WordBank key={game.target}/>
       </section>
+      <section class="panel web-panel"><Web key={game.target}/></section>
       <section class="panel odds-panel"><Scoreboard/></section>
     </div>
   </main>

@@ -2,7 +2,7 @@
 import ./game
 import ./lesson { words_of }
 import ./pairs { Pair, pairs_of }
-import ./wording { pair_name }
+import ./wording { pair_with_chance }
 
 pub view TargetKeys() {
   live words = words_of(game.target)
@@ -25,11 +25,7 @@ pub view TargetKeys() {
 view Step(pair: Pair) {
   live chance = game.habits.chance(pair)
   live is_missing = @chance.times == 0
-  live label = if @is_missing {
-    "{pair_name(pair)}: never practiced"
-  } else {
-    "{pair_name(pair)}: {@chance.times} in {@chance.out_of}"
-  }
+  live label = pair_with_chance(pair, @chance)
 
   <button
     class="plain step"

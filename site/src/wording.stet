@@ -1,6 +1,7 @@
 // Puts keys, pairs and odds into words.
 import big { Nat }
 import ./fraction { Fraction }
+import ./habits { Chance }
 import ./odds { Odds }
 import ./pairs { Key, Pair, space }
 
@@ -13,6 +14,11 @@ pub fn to_name(key: Key) -> Text {
 }
 
 pub fn pair_name(pair: Pair) -> Text { "{from_name(pair.from)}→{to_name(pair.to)}" }
+
+pub fn pair_with_chance(pair: Pair, chance: Chance) -> Text {
+  if chance.times == 0 { return "{pair_name(pair)}: never practiced" }
+  "{pair_name(pair)}: {chance.times} in {chance.out_of}"
+}
 
 pub fn with_commas(number: Nat) -> Text {
   digits = number.decimal()
