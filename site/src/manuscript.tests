@@ -1,0 +1,39 @@
+import random
+
+fn manuscript_of(tries: [Str]) -> Manuscript {
+  var manuscript = Manuscript(Lesson("THE CAT SAT"))
+  for text in tries { manuscript.record(copy text) }
+  manuscript
+}
+
+test "a try is a hit, a near miss of up to three slips, or neither" {
+  manuscript = manuscript_of(["THEM CAP SAD", "THE CAT SAT", "THEM CAP SAME", "THE CAT SATE"])
+  expect manuscript.page.map(attempt => attempt.slips else -1) == [3, 0, -1, 1]
+  expect (manuscript.tries, manuscript.near_misses, manuscript.hits) == (4, 2, 1)
+  expect manuscript.latest_hit == 2
+}
+
+test "the five closest calls are kept, without repeats or hits" {
+  manuscript = manuscript_of([
+    "THEM CAP SAD", "THE CAP SAD", "THE CAT SAD", "THE CAT SAD", "THE CAT SAT", "THE BAT SAD",
+    "THEY CAP SAD", "THE CAT CAT",
+  ])
+  expect manuscript.closest.map(attempt => attempt.number) == [3, 8, 2, 6, 1]
+}
+
+test "a full page stays until the next try begins another" {
+  var manuscript = manuscript_of(List.filled(80, "THE CAT SAT"))
+  expect manuscript.page_number() == 1 and manuscript.page.size == 80 and manuscript.page_has_hit()
+  manuscript.record("A A A")
+  expect manuscript.page_number() == 2 and manuscript.page.size == 1
+  expect not manuscript.page_has_hit()
+}
+
+test "a long run stops at the end of the first page that has a hit" (seed: u8) {
+  // The odds are 1 in 218.
+  var manuscript = Manuscript(Lesson("THE END", words_of("AND BAND BEND ENJOY EYE HE THEM THEN")))
+  var rng = random.new(seed)
+  manuscript.type_tries(100_000, edit rng)
+  expect manuscript.is_page_full() and manuscript.hits > 0
+  expect manuscript.page.count(attempt => attempt.text == "THE END") == manuscript.hits
+}
