@@ -4,6 +4,7 @@ import ./game
 import ./scoreboard { Scoreboard }
 import ./target_keys { TargetKeys }
 import ./tray { Tray }
+import ./typing_room { TypingRoom }
 import ./web { Web }
 import ./word_bank { WordBank }
 
@@ -22,6 +23,7 @@ view Page() {
       <section class="panel web-panel"><Web key={game.target}/></section>
       <section class="panel odds-panel"><Scoreboard/></section>
     </div>
+    <TypingRoom/>
   </main>
   <toasts.ToastList/>
   <tooltips.Tooltips/>

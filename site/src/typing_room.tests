@@ -1,0 +1,79 @@
+import test_tabs { BrowserTab, becomes_true, css, open_tab, wait }
+import ./helpers { teach, text_of }
+import ./proofreading { count_slips }
+
+with test_tabs
+
+const good_lesson = "BAT CAKE CAME HEAT SAFE SAME THAT THEM"
+
+fn tries(tab: BrowserTab) -> Int {
+  tab.texts(css(".tally dd"))[0].replace(",", "").to_int() else panic("the tries are a number")
+}
+
+test "an untaught monkey can't type, and one that lacks a pair can only babble" {
+  tab = open_tab("/")
+  expect tab.is_disabled("Type one page") and tab.is_disabled("Type until it's right")
+  teach(tab, "SAD")
+  expect tab.is_disabled("Type until it's right")
+  tab.click("Type one page")
+  wait(3s)
+  expect tab.texts(css(".paper .attempt")) == List.filled(80, "SAD SAD SAD")
+  expect text_of(tab, ".tally dd") == "80 | 0 | 0 | 0.00"
+}
+
+test "the highlights and the tally agree with what's on the page" {
+  tab = open_tab("/")
+  teach(tab, good_lesson)
+  tab.click("Type one page")
+  wait(3s)
+  typed = tab.texts(css(".paper .attempt"))
+  near = typed.filter(text => count_slips(text, "THE CAT SAT", 3) is some(1..=3))
+  expect near.size > 0 and tab.texts(css(".paper .near-miss")) == near
+  expect text_of(tab, ".tally dd") == "80 | {near.size} | 0 | 0.01"
+  expect tab.texts(css(".closest .attempt")).all(text => near.has(text))
+  expect tab.texts(css(".paper b")).all(word => ["THE", "CAT", "SAT"].has(word))
+  expect text_of(tab, ".outlook") == "On average, it takes 5,444 tries."
+
+  tab.click("Type one page")
+  wait(3s)
+  expect tries(tab) == 160 and text_of(tab, ".page-number") == "Page 2"
+}
+
+test "the monkey keeps going until the target is on the page, and can then do it again" {
+  tab = open_tab("/")
+  teach(tab, good_lesson)
+  for _ in 0..2 {
+    before = tries(tab)
+    tab.click("Type until it's right")
+    expect becomes_true(60s, () => not tab.is_visible("Stop"))
+    on_page = tab.texts(css(".paper .attempt"))
+    at = on_page.find_last_where(text => text == "THE CAT SAT") else panic("there's no hit")
+    number = tries(tab) - 80 + at + 1
+    expect number > before and tab.texts(css(".hit"))[0] == "THE CAT SAT"
+    expect tab.has_text(css(".outlook"), "It typed THE CAT SAT on try {number.with_commas()},")
+  }
+}
+
+test "Stop stops it, and the next page carries on from there" {
+  tab = open_tab("/")
+  teach(tab, "SAD")
+  tab.click("Type one page")
+  wait(500ms)
+  tab.click("Stop")
+  stopped_at = tries(tab)
+  wait(5s)
+  expect 0 < stopped_at < 80 and tries(tab) == stopped_at
+  tab.click("Type one page")
+  wait(5s)
+  expect tries(tab) == 80
+}
+
+test "changing the lesson in mid-run stops the monkey and starts a fresh page" {
+  tab = open_tab("/")
+  teach(tab, good_lesson)
+  tab.click("Type until it's right")
+  wait(300ms)
+  tab.click("Remove THAT")
+  wait(1s)
+  expect tries(tab) == 0 and tab.count(css(".attempt")) == 0 and not tab.is_visible("Stop")
+}
