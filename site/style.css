@@ -36,3 +36,7 @@ h2 small { margin-left: 0.3em; color: var(--faint); font: 400 0.85rem var(--font
   border-radius: 14px;
   background: var(--panel);
 }
+
+@media (prefers-reduced-motion: no-preference) {
+  html { scroll-behavior: smooth }
+}

@@ -1,4 +1,4 @@
-// The monkey and its bananas.
+// The monkey, its typewriter and its bananas.
 import ./remarks { Mood }
 
 // The head is centered on the origin, and is about 130 wide.
@@ -43,6 +43,50 @@ view Eyes() {
       <circle fill="white" cx={side * 15 + 2} cy="-9" r="1.7"/>
     }
   </g>
+}
+
+// The monkey is behind its typewriter, and reaches round it to the keys.
+pub view Typist(mood: Mood, is_typing: Bool) {
+  <svg
+    class="typist"
+    class.typing={is_typing}
+    viewBox="-125 -66 250 246"
+    role="img"
+    aria-label="The monkey at its typewriter"
+  >
+    <path class="tail" d="M 40 150 C 120 160 122 100 104 76 C 92 58 112 40 118 58"/>
+    <ellipse class="fur" cy="96" rx="52" ry="66"/>
+    <g class="nodding"><Head mood={mood}/></g>
+    <Typewriter/>
+    for side in [-1, 1] {
+      <g transform="scale({side} 1)">
+        <g class="arm" class.offbeat={side < 0}>
+          <path class="limb" d="M 40 56 Q 112 82 50 126"/>
+          <ellipse class="skin" cx="44" cy="131" rx="14" ry="10"/>
+          <path class="fingers" d="M 38 134 v 5 M 45 135 v 5"/>
+        </g>
+      </g>
+    }
+  </svg>
+}
+
+view Typewriter() {
+  <g class="carriage">
+    <rect class="sheet" x="-33" y="50" width="66" height="50" rx="2"/>
+    <path class="print" d="M -25 60 h 50 M -25 68 h 50 M -25 76 h 30"/>
+    <rect class="roller" x="-64" y="86" width="128" height="14" rx="7"/>
+  </g>
+  <path
+    class="machine"
+    d="M -56 98 H 56 Q 64 98 66 108 L 78 162 Q 80 174 68 174 H -68 Q -80 174 -78 162 L -66 108 Q -64 98 -56 98 Z"
+  />
+  <path class="roller" d="M -28 98 a 28 20 0 0 0 56 0 Z"/>
+  for row in 0..3 {
+    for column in 0..(8 + row) {
+      <circle class="sheet" cx={column * 13 - 45 - row * 6} cy={129 + row * 12} r="4.4"/>
+    }
+  }
+  <rect class="sheet" x="-34" y="162" width="68" height="6" rx="3"/>
 }
 
 pub view Banana(is_earned: Bool) {

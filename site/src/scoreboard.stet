@@ -5,6 +5,7 @@ import ./game
 import ./meter { filled_length, mark_for, possible_mark }
 import ./pairs { Pair }
 import ./remarks { monkey_says, mood_of, next_goal, untrained_odds }
+import ./typing
 import ./wording { one_in, pair_name, with_commas }
 
 pub view Scoreboard() {
@@ -26,6 +27,14 @@ pub view Scoreboard() {
       <Head mood={mood_of(game.lesson, game.puzzle)}/>
     </svg>
   </figure>
+  <button class="primary" disabled={game.lesson.words.is_empty()} on.click={set_typing()}>
+    "Set the monkey typing"
+  </button>
+}
+
+fn set_typing() {
+  typing.type_until(if game.odds is :possible(_) { :a_hit } else { :one_page })
+  Window.scroll_to("typing-room")
 }
 
 view ExactOdds(odds: Fraction) {

@@ -1,8 +1,10 @@
 // Where the monkey is set to work, and its pages are counted up.
+import ./drawings { Typist }
 import ./game
 import ./manuscript { Manuscript }
 import ./paper { Paper, Typed }
 import ./proofreading { slips_allowed }
+import ./remarks { Mood }
 import ./typing
 import ./wording { rough_number }
 
@@ -10,11 +12,17 @@ pub view TypingRoom() {
   <section id="typing-room" class="room">
     <div class="side">
       <h2>"The typing room"</h2>
+      <Typist mood={mood()} is_typing={typing.type_until.running}/>
       <Controls/>
     </div>
     <Paper manuscript={typing.manuscript}/>
     <div class="side tally"><Tally manuscript={typing.manuscript}/></div>
   </section>
+}
+
+fn mood() -> Mood {
+  if game.odds is :impossible(_) { return :puzzled }
+  if typing.manuscript.page_has_hit() { :delighted } else { :hopeful }
 }
 
 view Controls() {

@@ -77,3 +77,19 @@ test "changing the lesson in mid-run stops the monkey and starts a fresh page" {
   wait(1s)
   expect tries(tab) == 0 and tab.count(css(".attempt")) == 0 and not tab.is_visible("Stop")
 }
+
+test "the button by the odds types one page of babble, or goes on to a hit if there can be one" {
+  tab = open_tab("/")
+  expect tab.is_disabled("Set the monkey typing")
+  teach(tab, "SAD")
+  tab.click("Set the monkey typing")
+  expect tab.count(css(".typist.typing")) == 1
+  wait(10s)
+  expect tries(tab) == 80 and tab.count(css(".typist.typing")) == 0
+
+  tab.click("Clear")
+  teach(tab, good_lesson)
+  tab.click("Set the monkey typing")
+  tab.click("Set the monkey typing")
+  expect becomes_true(60s, () => tab.count(css(".hit")) > 0)
+}
