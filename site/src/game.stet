@@ -1,7 +1,9 @@
 // The puzzle that's being played, and the lesson that the player has chosen for it.
+import storage
 import widgets/toasts
 import ./lesson { Lesson }
 import ./pairs { Pair, pairs_of }
+import ./progress { Progress }
 import ./puzzle { built_in }
 import ./shelves { Filter }
 
@@ -9,7 +11,11 @@ pub live puzzle = built_in()[0]
 pub live target: Text = @puzzle.target()
 pub live route = pairs_of(@target)
 
-pub var lesson = Lesson(@target)
+live saved = storage.slot("progress", Progress {})
+pub live progress = @saved.value
+pub live best_lesson = @progress.best_lesson(@target)
+
+pub live lesson = @progress.lesson(@target)
 pub live habits = @lesson.habits()
 pub live odds = @lesson.odds()
 
@@ -30,11 +36,15 @@ pub fn seek(pair: Pair) {
 // Adds the word to the lesson, or takes it out if it's there.
 pub fn toggle(word: Str) {
   @considered = none
-  if @lesson.words.has(word) {
-    @lesson.remove(word)
-  } else if not @lesson.add(word) {
+  if @lesson.toggled(word) is some(changed) {
+    set_lesson(changed)
+  } else {
     toasts.show("The lesson is full. Take a word out to make room for {word}.")
   }
 }
 
-pub fn clear() { @lesson = Lesson(@target) }
+pub fn clear() { set_lesson(Lesson(@target)) }
+
+pub fn restore_best() { set_lesson(copy @best_lesson) }
+
+fn set_lesson(changed: Lesson) { @saved.change(it => it.record(changed)) }

@@ -57,6 +57,14 @@ pub fn Lesson.remove(edit self, word: Str) {
   if @words.find(word) is some(at) { _ = @words.remove(at) }
 }
 
+// The lesson with this word taken out if it's there, and otherwise added. It's none if that's
+// refused.
+pub fn Lesson.toggled(self, word: Str) -> Lesson? {
+  var changed = copy self
+  if @words.has(word) { changed.remove(word) } else if not changed.add(word) { return none }
+  changed
+}
+
 pub fn Lesson.habits(self) -> Habits { Habits(@words) }
 
 pub fn Lesson.odds(self) -> Odds { odds_of(@target, @habits()) }

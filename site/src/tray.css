@@ -1,4 +1,6 @@
-header { display: flex; align-items: center; justify-content: space-between }
+header { display: flex; align-items: center; white-space: nowrap }
+h2 { flex: 1 }
+header button { padding-inline: 7px }
 
 .tray {
   display: grid;

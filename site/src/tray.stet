@@ -1,12 +1,16 @@
 // The eight places for practice words.
 import ./game
 import ./lesson { Lesson, lesson_size }
+import ./progress { beats }
 import ./word_card { WordCard }
 import ./wording { odds_summary }
 
 pub view Tray() {
   <header>
     <h2>"Practice words " <small>"{game.lesson.words.size} of {lesson_size}"</small></h2>
+    if beats(game.best_lesson, game.lesson) {
+      <button class="ghost small" on.click={game.restore_best()}>"Restore my best"</button>
+    }
     <button class="ghost small" disabled={game.lesson.words.is_empty()} on.click={game.clear()}>
       "Clear"
     </button>
@@ -25,12 +29,6 @@ pub view Tray() {
 // What the odds would be if this word were added or taken out.
 fn forecast(lesson: Lesson, considered: Text?) -> Text {
   word = considered else return "Now: {odds_summary(lesson.odds())}"
-  var changed = copy lesson
-  if lesson.words.has(word) {
-    changed.remove(word)
-    return "Without {word}: {odds_summary(changed.odds())}"
-  }
-
-  if not changed.add(word) { return "Take a word out to make room for {word}." }
-  "With {word}: {odds_summary(changed.odds())}"
+  changed = lesson.toggled(word) else return "Take a word out to make room for {word}."
+  "{if lesson.words.has(word) { "Without" } else { "With" }} {word}: {odds_summary(changed.odds())}"
 }

@@ -1,0 +1,50 @@
+import test_tabs { css, open_tab }
+import ./helpers { lesson_shown, teach, text_of }
+
+with test_tabs
+
+test "the lesson is still there after a reload, and in a second tab" {
+  tab = open_tab("/")
+  teach(tab, "THAT CAP")
+  tab.reload()
+  expect lesson_shown(tab) == "THAT CAP"
+  other = open_tab("/")
+  teach(other, "SAME")
+  teach(tab, "THEM")
+  expect lesson_shown(tab) == "THAT CAP SAME THEM" and lesson_shown(other) == lesson_shown(tab)
+}
+
+test "the best full lesson can be brought back after a worse one" {
+  tab = open_tab("/")
+  teach(tab, "THAT THEM CAKE CAME SAFE SAME BAT HEAT")
+  expect not tab.is_visible("Restore my best")
+  tab.click("Remove HEAT")
+  teach(tab, "DO")
+  tab.click("Restore my best")
+  expect lesson_shown(tab) == "THAT THEM CAKE CAME SAFE SAME BAT HEAT"
+}
+
+test "a short lesson isn't kept as the best, however good its odds are" {
+  tab = open_tab("/")
+  teach(tab, "THAT THEM CAKE SAME")
+  tab.click("Clear")
+  expect not tab.is_visible("Restore my best")
+}
+
+test "an edited save can't smuggle in the target's words, repeats or made-up words" {
+  tab = open_tab("/")
+  tab.store(
+    :local,
+    "progress",
+    `{"by_target":{"THE CAT SAT":{"words":["THE","AT","AT","CATS","é"]}}}`,
+  )
+  tab.reload()
+  expect lesson_shown(tab) == "AT"
+}
+
+test "the game can be played when nothing can be saved" {
+  tab = open_tab("/")
+  tab.set_storage_full(true)
+  teach(tab, "THAT CAP")
+  expect lesson_shown(tab) == "THAT CAP"
+}
