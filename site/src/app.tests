@@ -24,7 +24,7 @@ test "a ninth word is refused, with the reason" {
 test "a word of the target isn't on offer, and searching for it says why" {
   tab = open_tab("/")
   tab.type("Search the word list", " cat ")
-  expect text_of(tab, ".bank .letters") == "CATCH"
+  expect text_of(tab, ".bank .letters") == "CATCH | CATNIP"
   expect text_of(tab, ".notice") == "CAT is in the target, so it's forbidden."
   tab.type("Search the word list", "qq")
   expect text_of(tab, ".notice") == "No word on the list has those letters."
@@ -51,8 +51,8 @@ test "a word's badge counts only the pairs that are still missing" {
 test "the whole list can be shown" {
   tab = open_tab("/")
   expect tab.count(css(".bank .word-card")) == 90
-  tab.click("Show all 832 words")
-  expect tab.count(css(".bank .word-card")) == 832
+  tab.click("Show all 882 words")
+  expect tab.count(css(".bank .word-card")) == 882
 }
 
 test "pointing at a word forecasts the odds with it or without it" {

@@ -24,7 +24,7 @@ pub fn Puzzle.target(self) -> Str { @coach.target }
 pub fn built_in() -> List<Puzzle> {
   [
     solved("THE CAT SAT", "BAT CAKE CAME HEAT SAFE SAME THAT THEM"),
-    solved("THE END", "AND BAND BEND ENJOY EYE HE THEM THEN"),
+    solved("THE END", "AND BAND BEND ENGINE ENJOY EYE THEM THEN"),
     solved("GO BANANAS", "AS BANANA DO ECHO GOLD GOLF GOT HERO"),
     solved("MAKE IT SO", "ALSO BAKE ITCH MANGO MAT SHAKE SNAKE SOFT"),
     solved("I LOVE YOU", "ICE IF LOUD MENU MOVE SKI TAXI YOUR"),
