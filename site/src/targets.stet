@@ -1,0 +1,51 @@
+// Turns a sentence that someone wrote into a puzzle, or says why it can't be one.
+import ./lesson { allowed_words }
+import ./pairs { Pair, pairs_in, pairs_of }
+import ./puzzle { Puzzle, built_in }
+import ./search { propose_words }
+import ./wording { pair_name }
+
+// Eight short words can seldom teach more than this, and it fits the page.
+pub const longest_target = 24
+
+pub type Refusal = empty | not_letters | too_long | unteachable(Pair) | no_lesson_found
+
+pub fn Refusal.message(self) -> Text {
+  match self {
+    :empty => "Write a few words first."
+    :not_letters => "The typewriter has only the letters A to Z and a space bar."
+    :too_long => "That's too long. A target can have {longest_target} letters and spaces."
+    :unteachable(pair) => "No practice word that's allowed can teach {pair_name(pair)}."
+    :no_lesson_found => "The old coach couldn't find eight words that teach all that. Try fewer."
+  }
+}
+
+pub fn puzzle_for(written: Str) -> Puzzle fails Refusal {
+  target = tidy(written)
+  if built_in().first_where(puzzle => puzzle.target() == target) is some(known) { return known }
+
+  teachable = pairs_in(allowed_words(target))
+  if pairs_of(target).first_where(pair => not teachable.has(pair)) is some(pair) {
+    fail Refusal.unteachable(pair)
+  }
+
+  Puzzle.of(target, propose_words(target)) else fail Refusal.no_lesson_found
+}
+
+// The sentence in capitals, with no punctuation and one space between its words.
+fn tidy(written: Str) -> Text fails Refusal {
+  var letters = ""
+  for char in written.upper_ascii().chars {
+    match char {
+      'A'..='Z' => letters.push_char(char)
+      '\'' | '’' => continue
+      ' ' | '\t' | '.' | ',' | '!' | '?' | ';' | ':' | '-' | '"' | '“' | '”' => letters.push(' ')
+      else => fail Refusal.not_letters
+    }
+  }
+
+  target = letters.words().list().join(" ")
+  if target.is_empty() { fail Refusal.empty }
+  if target.size > longest_target { fail Refusal.too_long }
+  target
+}

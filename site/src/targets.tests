@@ -1,0 +1,30 @@
+import ./lesson { words_of }
+
+expect tidy("  Hello,   world! ") == "HELLO WORLD"
+expect tidy("don’t co-op") == "DONT CO OP"
+expect tidy("a".repeat(24)) == "A".repeat(24)
+expect tidy("a".repeat(25)) fails :too_long
+expect tidy(" ?! ") fails :empty
+expect tidy("café") fails :not_letters
+expect tidy("route 66") fails :not_letters
+
+test "a new sentence gets a coach whose words are allowed" {
+  puzzle = puzzle_for("Hello, world!")
+  expect puzzle.target() == "HELLO WORLD" and puzzle.bananas_for(puzzle.coach) == 3
+}
+
+test "a pair that only the target's own word has can't be taught" {
+  expect puzzle_for("Iraq") fails :unteachable(Pair { from: 'A', to: 'Q' })
+  expect puzzle_for("ohm") fails :unteachable(Pair { from: 'O', to: 'H' })
+}
+
+test "a sentence is refused if no eight words are found for it" {
+  expect puzzle_for("jump quickly over foxes") fails :no_lesson_found
+}
+
+test "whatever is written is tidied into words of capitals, or refused" (written: Text) {
+  target = tidy(written) catch _ { return }
+  for word in words_of(target) {
+    expect word.size > 0 and word.bytes.all(letter => letter is 'A'..='Z')
+  }
+}
