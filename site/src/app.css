@@ -8,7 +8,11 @@
   color: #fdf6e3;
 }
 
-h1 { margin: 0; font: 700 1.4rem/1.2 var(--font-heading) }
+.masthead button { border: 1px solid #fdf6e366; background: transparent; color: inherit }
+.masthead button:hover { background: #fdf6e31c }
+.harvest { display: flex; align-items: center; gap: 4px; font-weight: 600 }
+
+h1 { margin: 0 auto 0 0; font: 700 1.4rem/1.2 var(--font-heading) }
 
 main { display: grid; gap: 14px; max-width: 1432px; margin: 0 auto; padding: 14px 16px 32px }
 
@@ -22,6 +26,7 @@ main { display: grid; gap: 14px; max-width: 1432px; margin: 0 auto; padding: 14p
 }
 
 .target-panel { grid-area: target }
+.target-panel header { display: flex; align-items: baseline; justify-content: space-between }
 .words-panel { grid-area: words }
 .odds-panel { grid-area: odds }
 .web-panel { grid-area: web; gap: 4px }

@@ -1,6 +1,9 @@
+import icons { Icon }
 import widgets/toasts
 import widgets/tooltips
 import ./game
+import ./drawings { Banana }
+import ./picker { Picker, address_of }
 import ./scoreboard { Scoreboard }
 import ./target_keys { TargetKeys }
 import ./tray { Tray }
@@ -9,11 +12,19 @@ import ./web { Web }
 import ./word_bank { WordBank }
 
 view Page() {
-  <header class="masthead"><h1>"Coaching the Typing Monkey"</h1></header>
+  <Masthead/>
   <main>
+    if game.link_refusal is some(refusal) {
+      <p class="alert warning" role="alert">
+        "This link's sentence can't be played. {refusal.message()}"
+      </p>
+    }
     <div class="desk">
       <section class="panel target-panel">
-        <h2>"The target " <small>"Click an arrow to find the words that teach it."</small></h2>
+        <header>
+          <h2>"The target " <small>"Click an arrow to find the words that teach it."</small></h2>
+          <NextTarget/>
+        </header>
         <TargetKeys/>
       </section>
       <section class="panel words-panel">
@@ -27,4 +38,30 @@ view Page() {
   </main>
   <toasts.ToastList/>
   <tooltips.Tooltips/>
+}
+
+view Masthead() {
+  var is_picking = false
+
+  live bananas = game.built_in_puzzles.sum(puzzle => game.progress.bananas(puzzle))
+
+  <header class="masthead">
+    <h1>"Coaching the Typing Monkey"</h1>
+    <span class="harvest" data-tip="Bananas earned on the built-in targets">
+      <Banana is_earned={true}/>
+      "{@bananas} of {game.built_in_puzzles.size * 3}"
+    </span>
+    <button on.click={@is_picking = true}>"Targets"</button>
+  </header>
+  if @is_picking { <Picker on.close={@is_picking = false}/> }
+}
+
+view NextTarget() {
+  at = game.built_in_puzzles.find_where(puzzle => puzzle.target() == game.target) else return
+  next = game.built_in_puzzles.get(at + 1) else return
+
+  <a class="button ghost small" href={address_of(next.target())}>
+    "Next target"
+    <Icon name={icons.arrow_right}/>
+  </a>
 }

@@ -1,13 +1,27 @@
 // The puzzle that's being played, and the lesson that the player has chosen for it.
+import router
 import storage
 import widgets/toasts
 import ./lesson { Lesson }
 import ./pairs { Pair, pairs_of }
 import ./progress { Progress }
-import ./puzzle { built_in }
+import ./puzzle { Puzzle, built_in }
 import ./shelves { Filter }
+import ./targets { Refusal, puzzle_for }
 
-pub live puzzle = built_in()[0]
+pub live built_in_puzzles = built_in()
+
+// The address names the target, so that a puzzle can be sent to a friend.
+live asked_for = router.query("say")
+live opened = open(@asked_for else @built_in_puzzles[0].target())
+pub live puzzle = @opened.0
+pub live link_refusal = @opened.1
+
+fn open(written: Str) -> (Puzzle, Refusal?) {
+  puzzle_asked_for = puzzle_for(written) catch refusal { return (built_in()[0], refusal) }
+  (puzzle_asked_for, none)
+}
+
 pub live target: Text = @puzzle.target()
 pub live route = pairs_of(@target)
 
@@ -31,6 +45,13 @@ pub fn search(letters: Str) { @filter = :containing(letters) }
 // Lists the words that teach a pair. Asking for the same pair again lists them all.
 pub fn seek(pair: Pair) {
   @filter = if @filter == :teaching(pair) { :containing("") } else { :teaching(pair) }
+}
+
+task start_afresh {
+  restart on @target
+
+  @filter = :containing("")
+  @considered = none
 }
 
 // Adds the word to the lesson, or takes it out if it's there.

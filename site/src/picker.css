@@ -1,0 +1,35 @@
+.picker { width: min(50rem, 100vw - 24px); max-width: none; background: var(--panel) }
+header { display: flex; align-items: center; justify-content: space-between }
+
+.targets {
+  display: grid;
+  grid-template-columns: repeat(auto-fill, minmax(14rem, 1fr));
+  gap: 8px;
+  margin: 12px 0 16px;
+}
+
+a {
+  display: grid;
+  grid-template-columns: 1fr auto;
+  align-items: center;
+  gap: 4px;
+  padding: 10px 12px;
+  border: 1px solid var(--line);
+  border-radius: 10px;
+  background: var(--page);
+  color: var(--ink);
+  text-decoration: none;
+}
+
+a:hover { border-color: var(--ink) }
+a[aria-current] { border-color: var(--banana-edge); background: var(--banana-soft) }
+strong { grid-column: 1 / -1; font: 700 1.02rem var(--typewriter); overflow-wrap: anywhere }
+small { color: var(--faint); font-size: 0.74rem }
+.bunch { display: flex; font-size: 0.74rem }
+
+form { display: flex; flex-direction: row; align-items: end; gap: 8px; max-width: none }
+label { flex: 1; min-width: 0 }
+form button { align-self: end }
+input { width: 100%; max-width: none }
+p { margin: 8px 0 0; color: var(--faint); font-size: 0.875rem }
+.problem { color: var(--missing) }

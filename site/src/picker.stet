@@ -1,0 +1,84 @@
+// The dialog for choosing a target, or writing a new one.
+import router
+import widgets/dialog
+import ./drawings { Banana }
+import ./game
+import ./targets { puzzle_for }
+import ./wording { one_in }
+
+pub fn address_of(target: Str) -> Href { "?say={target}" }
+
+pub view Picker(on.close) {
+  live own_targets = game.progress.by_target.keys().filter(target => {
+    not game.built_in_puzzles.any(puzzle => puzzle.target() == target)
+  })
+
+  <dialog.Dialog class="picker" aria-label="Choose a target" on.close={on.close()}>
+    <header>
+      <h2>"Choose a target"</h2>
+      <button class="ghost small" on.click={on.close()}>"Close"</button>
+    </header>
+    <div class="targets">
+      for puzzle in game.built_in_puzzles key puzzle.target() {
+        <TargetLink target={puzzle.target()} on.follow={on.close()}>
+          <small>"Coach: {one_in(puzzle.par)}"</small>
+          <Bunch earned={game.progress.bananas(puzzle)}/>
+        </TargetLink>
+      }
+      for target in @own_targets {
+        <TargetLink target={target} on.follow={on.close()}><small>"Your own"</small></TargetLink>
+      }
+    </div>
+    <OwnTarget on.accept={on.close()}/>
+  </dialog.Dialog>
+}
+
+view TargetLink(target: Str, children: view(), on.follow) {
+  <a
+    href={address_of(target)}
+    aria-current={if target == game.target { "page" }}
+    on.click={on.follow()}
+  >
+    <strong>{target}</strong>
+    children()
+  </a>
+}
+
+view Bunch(earned: Int) {
+  <span class="bunch" role="img" aria-label="{earned} of 3 bananas">
+    for i in 0..3 { <Banana is_earned={i < earned}/> }
+  </span>
+}
+
+view OwnTarget(on.accept) {
+  var written = ""
+  var problem: Text? = none
+
+  fn submit() {
+    puzzle = puzzle_for(@written) catch refusal {
+      @problem = refusal.message()
+      return
+    }
+
+    router.push(address_of(puzzle.target()))
+    on.accept()
+  }
+
+  <form on.submit={submit()}>
+    <label>
+      "Or write your own"
+      <input
+        placeholder="Hello world"
+        autocomplete="off"
+        value={edit @written}
+        on.input={@problem = none}
+      />
+    </label>
+    <button class="primary">"Coach it"</button>
+  </form>
+  if @problem is some(problem) {
+    <p class="problem" role="alert">{problem}</p>
+  } else {
+    <p>"Every target has its own address, so you can send it to a friend."</p>
+  }
+}

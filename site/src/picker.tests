@@ -1,0 +1,73 @@
+import test_tabs { BrowserTab, css, open_tab, role, wait }
+import ./helpers { lesson_shown, teach, text_of }
+
+with test_tabs
+
+fn target_shown(tab: BrowserTab) -> Text { tab.texts(css(".key")).join("") }
+
+test "each target keeps its own lesson, and Back returns to the last one" {
+  tab = open_tab("/")
+  teach(tab, "THAT")
+  tab.click("Targets")
+  tab.click(css(".targets strong", text: "THE END"))
+  expect target_shown(tab) == "THEEND" and lesson_shown(tab) == "" and tab.count(css("dialog")) == 0
+  teach(tab, "CAT")
+  tab.back()
+  expect target_shown(tab) == "THECATSAT" and lesson_shown(tab) == "THAT"
+}
+
+test "Next target goes through the list, and the last has none" {
+  tab = open_tab("/?say=monkey+see+monkey+do")
+  tab.click("Next target")
+  expect target_shown(tab) == "TOBEORNOTTOBE" and not tab.is_visible("Next target")
+}
+
+test "a new target drops the old one's filter and stops its typing" {
+  tab = open_tab("/")
+  teach(tab, "SAD")
+  tab.click("start→C: never practiced")
+  tab.click("Type one page")
+  tab.click("Next target")
+  wait(200ms)
+  expect not tab.is_visible("Words with start→C") and tab.is_visible("Add THEN")
+  expect not tab.is_visible("Stop") and tab.count(css(".attempt")) == 0
+}
+
+test "bananas are kept for the best lesson, and added up over the targets" {
+  tab = open_tab("/")
+  teach(tab, "THAT THEM CAKE CAME SAFE SAME BAT DO")
+  tab.click("Clear")
+  tab.click("Next target")
+  teach(tab, "AND BAND BEND ENJOY EYE HE THEM THEN")
+  expect text_of(tab, ".harvest") == "5 of 27"
+  tab.click("Targets")
+  expect tab.count(css(".targets > :nth-child(1) .earned")) == 2
+  expect tab.count(css(".targets > :nth-child(2) .earned")) == 3
+  expect tab.texts(css(".targets small"))[0] == "Coach: about 1 in 5,444"
+}
+
+test "a sentence of one's own is refused with a reason, or played and then listed" {
+  tab = open_tab("/")
+  tab.click("Targets")
+  tab.click("Coach it")
+  expect tab.texts(role(:alert)) == ["Write a few words first."]
+  tab.type("Or write your own", "Iraq")
+  expect tab.count(css(".problem")) == 0
+  tab.click("Coach it")
+  expect tab.texts(role(:alert)) == ["No practice word that's allowed can teach A→Q."]
+
+  tab.type("Or write your own", "Hi, Mom!")
+  tab.click("Coach it")
+  expect target_shown(tab) == "HIMOM" and tab.count(css("dialog")) == 0
+  teach(tab, "HID")
+  tab.reload()
+  expect target_shown(tab) == "HIMOM" and lesson_shown(tab) == "HID"
+  tab.click("Targets")
+  expect text_of(tab, ".targets [aria-current] strong") == "HI MOM"
+}
+
+test "a link to a sentence that can't be a target says so, and offers the first" {
+  tab = open_tab("/?say=route+66")
+  expect target_shown(tab) == "THECATSAT"
+  expect tab.has_text(css(".alert"), "The typewriter has only the letters A to Z and a space bar.")
+}
