@@ -12,7 +12,9 @@
 .masthead button:hover { background: #fdf6e31c }
 .harvest { display: flex; align-items: center; gap: 4px; font-weight: 600 }
 
-h1 { margin: 0 auto 0 0; font: 700 1.4rem/1.2 var(--font-heading) }
+hgroup { flex: 1 1 20rem }
+hgroup p { margin: 0; color: #bcd5c6; font-size: 0.9rem }
+h1 { margin: 0; font: 700 1.4rem/1.2 var(--font-heading) }
 
 main { display: grid; gap: 14px; max-width: 1432px; margin: 0 auto; padding: 14px 16px 32px }
 

@@ -3,6 +3,7 @@ import widgets/toasts
 import widgets/tooltips
 import ./game
 import ./drawings { Banana }
+import ./help { Help }
 import ./picker { Picker, address_of }
 import ./scoreboard { Scoreboard }
 import ./target_keys { TargetKeys }
@@ -42,17 +43,23 @@ view Page() {
 
 view Masthead() {
   var is_picking = false
+  var is_helping = false
 
   live bananas = game.built_in_puzzles.sum(puzzle => game.progress.bananas(puzzle))
 
   <header class="masthead">
-    <h1>"Coaching the Typing Monkey"</h1>
+    <hgroup>
+      <h1>"Coaching the Typing Monkey"</h1>
+      <p>"Choose eight practice words, so that it can type a sentence it has never seen."</p>
+    </hgroup>
     <span class="harvest" data-tip="Bananas earned on the built-in targets">
       <Banana is_earned={true}/>
       "{@bananas} of {game.built_in_puzzles.size * 3}"
     </span>
     <button on.click={@is_picking = true}>"Targets"</button>
+    <button on.click={@is_helping = true}>"How it works"</button>
   </header>
+  if @is_helping { <Help on.close={@is_helping = false}/> }
   if @is_picking { <Picker on.close={@is_picking = false}/> }
 }
 

@@ -147,3 +147,33 @@ test "better words earn the second banana and the third" {
   expect text_of(tab, ".goal") == "You've matched the old coach!"
   expect tab.count(css(".meter .earned")) == 3
 }
+
+test "the coach suggests a word, then a swap, and then has nothing to add" {
+  tab = open_tab("/")
+  tab.click("Ask the old coach")
+  tab.click("Try THAT")
+  expect lesson_shown(tab) == "THAT"
+
+  teach(tab, "THEM CAKE CAME SAFE DO SAME BAT")
+  tab.click("Ask the old coach")
+  tab.click("Swap DO for HEAT")
+  expect lesson_shown(tab) == "THAT THEM CAKE CAME SAFE SAME BAT HEAT"
+  tab.click("Ask the old coach")
+  expect tab.is_visible("“I have nothing left to teach you.”")
+}
+
+test "a hint is put away when the lesson changes" {
+  tab = open_tab("/")
+  tab.click("Ask the old coach")
+  teach(tab, "THAT")
+  expect not tab.is_visible("Try THAT") and tab.is_visible("Ask the old coach")
+}
+
+test "the help's worked example is what the page works out" {
+  tab = open_tab("/?say=cat")
+  teach(tab, "CAP BAT")
+  tab.click("How it works")
+  expect text_of(tab, ".sum") == "{tab.texts(css(".step")).join(" × ")} = 1/4"
+  tab.click("Got it")
+  expect tab.count(css("dialog")) == 0 and text_of(tab, ".headline") == "1 in 4"
+}

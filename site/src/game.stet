@@ -68,4 +68,4 @@ pub fn clear() { set_lesson(Lesson(@target)) }
 
 pub fn restore_best() { set_lesson(copy @best_lesson) }
 
-fn set_lesson(changed: Lesson) { @saved.change(it => it.record(changed)) }
+pub fn set_lesson(changed: Lesson) { @saved.change(it => it.record(changed)) }

@@ -2,6 +2,7 @@
 import ./drawings { Banana, Head }
 import ./fraction { Fraction }
 import ./game
+import ./help { Hint }
 import ./meter { filled_length, mark_for, possible_mark }
 import ./pairs { Pair }
 import ./remarks { monkey_says, mood_of, next_goal, untrained_odds }
@@ -21,6 +22,7 @@ pub view Scoreboard() {
   </div>
   <Meter/>
   <p class="goal">{next_goal(game.lesson, game.puzzle)}</p>
+  <Hint/>
   <figure>
     <figcaption>{monkey_says(game.lesson)}</figcaption>
     <svg viewBox="-70 -60 140 108" role="img" aria-label="The monkey">

@@ -1,0 +1,36 @@
+// The old coach's hints. Each brings in one of the coach's own words and never drops another, so
+// eight at most lead from any lesson to one that's as good.
+import ./lesson { Lesson }
+import ./progress { beats }
+
+pub data Advice { drop: Text?, add: Text, outcome: Lesson }
+
+// It's none once the lesson is as good as the coach's.
+pub fn advise(lesson: Lesson, coach: Lesson) -> Advice? {
+  if not beats(coach, lesson) { return none }
+
+  var options = List<Advice>()
+  for add in coach.words.filter(word => not lesson.words.has(word)) {
+    for drop in droppable(lesson, coach) {
+      var outcome = copy lesson
+      if drop is some(word) { outcome.remove(word) }
+      if outcome.add(add) { options.push(Advice { drop, add, outcome }) }
+    }
+  }
+
+  options.max_by(option => merit(option.outcome))
+}
+
+// Nothing has to go while there's room.
+fn droppable(lesson: Lesson, coach: Lesson) -> List<Text?> {
+  if not lesson.is_full() { return [none] }
+  lesson.words.filter(word => not coach.words.has(word)).map(word => some(word))
+}
+
+// Any odds above zero rank over any number of missing pairs.
+fn merit(lesson: Lesson) -> F64 {
+  match lesson.odds() {
+    :possible(odds) => odds.to_float()
+    :impossible(missing) => -F64(missing.size)
+  }
+}

@@ -1,0 +1,49 @@
+// The rules of the game, and the old coach's hints.
+import widgets/dialog
+import ./advice { advise }
+import ./game
+import ./lesson { Lesson }
+
+pub view Help(on.close) {
+  <dialog.Dialog class="help" aria-label="How it works" on.close={on.close()}>
+    <h2>"How it works"</h2>
+    <p>
+      "The monkey remembers only " <strong>"which letter follows which"</strong>
+      ". Teach it CAP and BAT, and it starts half of its words with C, always follows C with A, "
+      "follows A with T half the time, and always stops after T. So it types CAT with odds of"
+    </p>
+    <p class="sum">"1/2 × 1/1 × 1/2 × 1/1 = 1/4"</p>
+    <p>
+      "Choose " <strong>"eight practice words"</strong>
+      ", none of them from the target. Under each word is a mark for each of its pairs, from its "
+      "start to its end. A thick green one is a pair that the target needs, and a thin orange one "
+      "is a wrong turn. A badge such as +2 counts the missing pairs that the word would teach."
+    </p>
+    <p>
+      "In " <strong>"one try"</strong>
+      ", the monkey types as many words as the target has. If a single pair is missing, no try "
+      "can ever be right."
+    </p>
+    <p>
+      "Eight words that make the target possible earn " <strong>"a banana"</strong>
+      ". The old coach has already searched the list for a good lesson. Reach a tenth of the "
+      "coach's chance for a second banana, and half for a third."
+    </p>
+    <button class="primary" on.click={on.close()}>"Got it"</button>
+  </dialog.Dialog>
+}
+
+// A hint is for one lesson, and is put away when that changes.
+pub view Hint() {
+  var asked_about: Lesson? = none
+
+  if @asked_about != game.lesson {
+    <button class="small" on.click={@asked_about = game.lesson}>"Ask the old coach"</button>
+  } else if advise(game.lesson, game.puzzle.coach) is some(advice) {
+    <button class="small advice" autofocus on.click={game.set_lesson(advice.outcome)}>
+      if advice.drop is some(word) { "Swap {word} for {advice.add}" } else { "Try {advice.add}" }
+    </button>
+  } else {
+    <p class="no-advice" role="status">"“I have nothing left to teach you.”"</p>
+  }
+}
