@@ -15,6 +15,9 @@ const shaken_words = 3
 // The search keeps a counter for each key, and after those, one for each pair.
 const counter_count = key_count + key_count * key_count
 
+// A word has at most seven pairs, so no counter gets past this table.
+const logarithms = List.filled_by(lesson_size * 7 + 1, count => F64(max(count, 1)).ln())
+
 fn key_counter(key: Key) -> Int {
   if key == space { 0 } else { Int(key) - 'A' + 1 }
 }
@@ -49,7 +52,7 @@ fn step_up(counter: Int, count: Int) -> F64 {
     return if is_key { 0.0 } else { missing_cost }
   }
 
-  growth = (F64(count + 1) / F64(count)).ln()
+  growth = logarithms[count + 1] - logarithms[count]
   if is_key { -growth } else { growth }
 }
 
@@ -104,7 +107,7 @@ fn climb(edit chosen: [Int], candidates: [Candidate], take tally: Tally) -> F64 
 }
 
 // The best eight words that this many rounds find. They're always the same for the same target.
-pub fn propose_words(target: Str, rounds: Int = 60) -> List<Text> {
+pub fn propose_words(target: Str, rounds: Int) -> List<Text> {
   tally = Tally(target)
   candidates = allowed_words(target).map(word => Candidate {
     word,

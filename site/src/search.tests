@@ -5,7 +5,7 @@ fn float_odds(lesson: Lesson) -> F64 {
 }
 
 test "no single swap improves on what the search finds, by the exact odds" {
-  found = Lesson("HI MOM", propose_words("HI MOM", rounds: 2))
+  found = Lesson("HI MOM", propose_words("HI MOM", 2))
   best = float_odds(found)
   expect found.is_full() and best > 0.0
   for old_word in found.words {

@@ -16,7 +16,7 @@ pub fn Refusal.message(self) -> Text {
     :not_letters => "The typewriter has only the letters A to Z and a space bar."
     :too_long => "That's too long. A target can have {longest_target} letters and spaces."
     :unteachable(pair) => "No practice word that's allowed can teach {pair_name(pair)}."
-    :no_lesson_found => "The old coach couldn't find eight words that teach all that. Try fewer."
+    :no_lesson_found => "The old coach couldn't find eight words that teach it. Try a shorter one."
   }
 }
 
@@ -29,7 +29,12 @@ pub fn puzzle_for(written: Str) -> Puzzle fails Refusal {
     fail Refusal.unteachable(pair)
   }
 
-  Puzzle.of(target, propose_words(target)) else fail Refusal.no_lesson_found
+  // A quick search does for most sentences. One that barely fits gets a second or so.
+  for rounds in [100, 800] {
+    if Puzzle.of(target, propose_words(target, rounds)) is some(puzzle) { return puzzle }
+  }
+
+  fail Refusal.no_lesson_found
 }
 
 // The sentence in capitals, with no punctuation and one space between its words.

@@ -13,6 +13,11 @@ test "a new sentence gets a coach whose words are allowed" {
   expect puzzle.target() == "HELLO WORLD" and puzzle.bananas_for(puzzle.coach) == 3
 }
 
+test "a sentence that the quick search can't solve gets the longer one" {
+  expect Puzzle.of("MERRY CHRISTMAS", propose_words("MERRY CHRISTMAS", 100)) is none
+  expect puzzle_for("Merry Christmas").target() == "MERRY CHRISTMAS"
+}
+
 test "a pair that only the target's own word has can't be taught" {
   expect puzzle_for("Iraq") fails :unteachable(Pair { from: 'A', to: 'Q' })
   expect puzzle_for("ohm") fails :unteachable(Pair { from: 'O', to: 'H' })

@@ -8,7 +8,7 @@ pub type Goal = one_page | a_hit
 const tick = 50ms
 
 // On the way to a hit the monkey starts slowly enough to watch, and speeds up to this.
-const most_tries_per_tick = 8000.0
+const most_tries_per_tick = 5000.0
 const speed_up = 1.06
 
 var latest = Manuscript(game.lesson)

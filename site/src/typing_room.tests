@@ -40,6 +40,7 @@ test "the highlights and the tally agree with what's on the page" {
 }
 
 test "the monkey keeps going until the target is on the page, and can then do it again" {
+  set_time_limit(120s)
   tab = open_tab("/")
   teach(tab, good_lesson)
   for _ in 0..2 {
@@ -79,6 +80,7 @@ test "changing the lesson in mid-run stops the monkey and starts a fresh page" {
 }
 
 test "the button by the odds types one page of babble, or goes on to a hit if there can be one" {
+  set_time_limit(120s)
   tab = open_tab("/")
   expect tab.is_disabled("Set the monkey typing")
   teach(tab, "SAD")
