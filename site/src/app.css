@@ -32,3 +32,20 @@ main { display: grid; gap: 14px; max-width: 1432px; margin: 0 auto; padding: 14p
 .words-panel { grid-area: words }
 .odds-panel { grid-area: odds }
 .web-panel { grid-area: web; gap: 4px }
+
+@media (width < 1180px) {
+  .desk {
+    grid-template:
+      "target target" auto
+      "words  odds" auto
+      "words  web" auto
+      / minmax(0, 1fr) minmax(0, 1fr);
+  }
+}
+
+@media (width < 720px) {
+  main { padding-inline: 8px }
+  .desk { grid-template: "target" "words" "odds" "web" / minmax(0, 1fr) }
+  .harvest { margin-right: auto }
+  .target-panel small { display: block; margin: 0 }
+}

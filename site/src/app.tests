@@ -1,4 +1,4 @@
-import test_tabs { css, open_tab }
+import test_tabs { css, open_tab, wait }
 import ./helpers { lesson_shown, teach, text_of }
 
 with test_tabs
@@ -176,4 +176,13 @@ test "the help's worked example is what the page works out" {
   expect text_of(tab, ".sum") == "{tab.texts(css(".step")).join(" × ")} = 1/4"
   tab.click("Got it")
   expect tab.count(css("dialog")) == 0 and text_of(tab, ".headline") == "1 in 4"
+}
+
+test "the page fits a phone, even with a long target and a page of typing" {
+  tab = open_tab("/?say={each("THE+QUICK+BROWN+FOX", "INTERNATIONALIZATION")}")
+  tab.resize(360, 740)
+  teach(tab, "BANANA CIRCLE")
+  tab.click("Type one page")
+  wait(1s)
+  expect tab.count(css(".alert")) == 0 and not tab.overflows_horizontally(css("html"))
 }

@@ -22,8 +22,12 @@ mark { padding: 1px 3px; border-radius: 3px; color: #2c2218; font-weight: 700; w
 .near-miss { background: #ffe470 }
 .hit { padding: 3px 8px; border-radius: 12px; background: #18794e; box-shadow: 0 0 0 4px #18794e44; color: white }
 
-.slip { color: #b81f36; text-decoration: line-through }
+.slip { color: #b81f36; text-decoration: underline wavy 1px; text-underline-offset: 3px }
 
 /* A proofreader's caret shows where a key was left out. */
 .left-out { position: relative; margin: 0 0.2ch }
 .left-out::after { content: "^"; position: absolute; top: 0.7em; left: -0.5ch; color: #b81f36; line-height: 1 }
+
+@media (width < 720px) {
+  .paper { font-size: 0.8rem }
+}

@@ -65,3 +65,11 @@ figcaption::after {
   background: inherit;
   clip-path: polygon(0 0, 100% 0, 10% 100%);
 }
+
+/* Where the panel isn't a tall column, the monkey sits beside what it says. */
+@media (width < 1180px) {
+  .reason, .goal { min-height: 0 }
+  figure { grid-template-columns: 1fr 5.5rem; align-items: center }
+  figure svg { width: 100% }
+  figcaption::after { top: 45%; left: 100%; width: 12px; clip-path: polygon(0 0, 100% 50%, 0 100%) }
+}

@@ -29,3 +29,20 @@ dd { margin: 0; font: 700 1.1rem/1.4 var(--typewriter) }
 .closest { display: grid; gap: 8px; margin: 0; padding: 0; list-style: none; font: 0.95rem var(--typewriter) }
 .closest:empty::before { content: "None yet."; font: 0.9rem var(--font-sans) }
 li { display: flex; flex-wrap: wrap; align-items: baseline; justify-content: space-between; gap: 2px 8px; margin: 0 }
+
+@media (width < 1180px) {
+  .room { grid-template-columns: 16rem minmax(0, 1fr); grid-template-rows: auto 1fr }
+  .sheet { grid-area: 1 / 2 / 3 }
+}
+
+/* The page's length keeps changing, so on a phone it comes last, where it can't jog anything. */
+@media (width < 720px) {
+  .room { grid-template: none / minmax(0, 1fr); gap: 8px; padding: 16px 14px 22px }
+  .sheet { grid-area: 3 / 1 }
+
+  .controls { grid-template-columns: 7rem 1fr; align-items: center }
+  .controls h2, .outlook { grid-column: 1 / -1 }
+  .controls > :global(.typist) { grid-row: span 2 }
+  .outlook { min-height: 2.8em }
+  dl div { padding-block: 4px }
+}

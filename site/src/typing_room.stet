@@ -10,12 +10,12 @@ import ./wording { rough_number }
 
 pub view TypingRoom() {
   <section id="typing-room" class="room">
-    <div class="side">
+    <div class="side controls">
       <h2>"The typing room"</h2>
       <Typist mood={mood()} is_typing={typing.type_until.running}/>
       <Controls/>
     </div>
-    <Paper manuscript={typing.manuscript}/>
+    <div class="sheet"><Paper manuscript={typing.manuscript}/></div>
     <div class="side tally"><Tally manuscript={typing.manuscript}/></div>
   </section>
 }

@@ -4,6 +4,7 @@ input { flex: 1; width: 0; max-width: none }
 
 .bank {
   flex: 1 1 17rem;
+  contain: size;
   min-height: 0;
   margin: 0 -8px -8px;
   padding: 0 8px 8px;
