@@ -21,9 +21,12 @@ pub fn nodes_for(target: Str) -> List<Node> {
   inner = distinct(target.bytes).filter(letter => letter != space)
   rim = "ABCDEFGHIJKLMNOPQRSTUVWXYZ".bytes.filter(letter => not inner.has(letter))
 
+  // A crowded ring is made wider, to leave room for arrows between neighbors.
+  spread = if inner.size > 10 { 0.72 } else { 0.62 }
+
   var nodes: List<Node> = [Node { letter: space, ring: :hub, center: Point {} }]
   for i, letter in inner {
-    center = on_ellipse(F64(i) / F64(inner.size), 158.0, 137.0)
+    center = on_ellipse(F64(i) / F64(inner.size), half_width * spread, half_height * spread)
     nodes.push(Node { letter, ring: :inner, center })
   }
 
@@ -54,9 +57,9 @@ const elbow_room = 9.0
 
 pub fn curve_for(pair: Pair, nodes: [Node]) -> Curve {
   (from, to) = (node_of(pair.from, nodes), node_of(pair.to, nodes))
-  if pair.from == pair.to { return loop_at(from) }
-
   others = nodes.filter(node => node != from and node != to)
+  if pair.from == pair.to { return roomiest_loop(from, others) }
+
   var best = bowed(from, to, bends[0])
   for bend in bends[1..] {
     room = room_round(best, others)
@@ -80,9 +83,19 @@ fn bowed(from: Node, to: Node, bend: F64) -> Curve {
   Curve { start, leaving: start.mix(apex, 0.67), arriving: end.mix(apex, 0.67), end }
 }
 
-// A doubled letter loops into the gap between the two rings.
-fn loop_at(node: Node) -> Curve {
-  facing = if node.ring == :rim { Point {} } else { Point {}.mix(node.center, 2.0) }
+// A doubled letter's loop points away from the hub if it can, and otherwise wherever there's room.
+fn roomiest_loop(node: Node, others: [Node]) -> Curve {
+  away = Point {}.mix(node.center, 2.0)
+  var best = loop_at(node, away)
+  for hour in 0..12 {
+    curve = loop_at(node, on_ellipse(F64(hour) / 12.0, 1000.0, 1000.0))
+    if room_round(curve, others) > room_round(best, others) { best = curve }
+  }
+
+  best
+}
+
+fn loop_at(node: Node, facing: Point) -> Curve {
   radius = radius_of(node.ring)
   leaving = node.center.toward(facing, radius + 36.0, right: -27.0)
   arriving = node.center.toward(facing, radius + 36.0, right: 27.0)

@@ -32,3 +32,13 @@ test "no arrow of a built-in target's route passes under another key" {
     }
   }
 }
+
+test "no doubled letter's loop runs into another key" {
+  for puzzle in built_in() {
+    nodes = nodes_for(puzzle.target())
+    for node in nodes[1..] {
+      curve = curve_for(Pair { from: node.letter, to: node.letter }, nodes)
+      expect room_round(curve, nodes.filter(other => other != node)) > 0.0
+    }
+  }
+}
