@@ -1,5 +1,5 @@
 // What the monkey remembers of its practice words.
-import ./pairs { Key, Pair, pairs_in }
+import ./pairs { Key, Pair, pairs_in, pairs_of }
 
 // In practice, a key was pressed `out_of` times, and the key in question came next `times` of
 // those.
@@ -8,7 +8,7 @@ pub data Chance { times: Size, out_of: Size } where times <= out_of
 pub type Habits { pub readonly practiced: List<Pair> }
 
 pub fn Habits.new(words: [Text]) -> Habits {
-  claim result.practiced == pairs_in(words)
+  claim result.practiced == words.flat_map(word => pairs_of(word))
 
   Habits { practiced: pairs_in(words) }
 }
