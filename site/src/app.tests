@@ -186,3 +186,25 @@ test "the page fits a phone, even with a long target and a page of typing" {
   wait(1s)
   expect tab.count(css(".alert")) == 0 and not tab.overflows_horizontally(css("html"))
 }
+
+test "a word that a search takes off the list is no longer forecast" {
+  tab = open_tab("/")
+  tab.hover("Add THAT")
+  expect text_of(tab, ".forecast") == "With THAT: 6 pairs missing"
+  tab.type("Search the word list", "qq")
+  expect text_of(tab, ".forecast") == "Now: 10 pairs missing"
+}
+
+test "hints can be asked for and taken from the keyboard alone" {
+  tab = open_tab("/")
+  tab.focus("Ask the old coach")
+  for _ in 0..16 { tab.press("enter") }
+  expect text_of(tab, ".goal") == "You've matched the old coach!"
+}
+
+test "clicking about at random breaks nothing" {
+  set_time_limit(120s)
+  tab = open_tab("/")
+  teach(tab, "THAT THEM CAKE SAME")
+  tab.run_random_steps(60)
+}

@@ -40,18 +40,23 @@ pub fn consider(word: Text?) { @considered = word }
 
 pub var filter = Filter.containing("")
 
-pub fn search(letters: Str) { @filter = :containing(letters) }
+pub fn search(letters: Str) { set_filter(:containing(letters)) }
 
 // Lists the words that teach a pair. Asking for the same pair again lists them all.
 pub fn seek(pair: Pair) {
-  @filter = if @filter == :teaching(pair) { :containing("") } else { :teaching(pair) }
+  set_filter(if @filter == :teaching(pair) { :containing("") } else { :teaching(pair) })
+}
+
+// The word that was being considered may go from the list, and then never hears the pointer leave.
+fn set_filter(chosen: Filter) {
+  @filter = chosen
+  @considered = none
 }
 
 task start_afresh {
   restart on @target
 
-  @filter = :containing("")
-  @considered = none
+  search("")
 }
 
 // Adds the word to the lesson, or takes it out if it's there.

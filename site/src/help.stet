@@ -1,6 +1,6 @@
 // The rules of the game, and the old coach's hints.
 import widgets/dialog
-import ./advice { advise }
+import ./advice { Advice, advise }
 import ./game
 import ./lesson { Lesson }
 
@@ -37,13 +37,23 @@ pub view Help(on.close) {
 pub view Hint() {
   var asked_about: Lesson? = none
 
-  if @asked_about != game.lesson {
-    <button class="small" on.click={@asked_about = game.lesson}>"Ask the old coach"</button>
-  } else if advise(game.lesson, game.puzzle.coach) is some(advice) {
-    <button class="small advice" autofocus on.click={game.set_lesson(advice.outcome)}>
-      if advice.drop is some(word) { "Swap {word} for {advice.add}" } else { "Try {advice.add}" }
-    </button>
-  } else {
-    <p class="no-advice" role="status">"“I have nothing left to teach you.”"</p>
+  live has_asked = @asked_about == game.lesson
+  live hint = if @has_asked { advise(game.lesson, game.puzzle.coach) } else { none }
+
+  // One button both asks and takes the advice, so that it keeps the keyboard's focus.
+  fn press() {
+    if @hint is some(given) { game.set_lesson(given.outcome) } else { @asked_about = game.lesson }
   }
+
+  if @has_asked and @hint is none {
+    <p class="no-advice" role="status">"“I have nothing left to teach you.”"</p>
+  } else {
+    <button class="hint" class.advice={@hint is not none} aria-live="polite" on.click={press()}>
+      if @hint is some(given) { {wording_of(given)} } else { "Ask the old coach" }
+    </button>
+  }
+}
+
+fn wording_of(hint: Advice) -> Text {
+  if hint.drop is some(word) { "Swap {word} for {hint.add}" } else { "Try {hint.add}" }
 }

@@ -12,7 +12,7 @@ header button { padding-inline: 7px }
   outline: none;
 }
 
-li { display: grid; height: 2.6rem; margin: 0 }
+li { display: grid; grid-template-columns: minmax(0, 1fr); height: 2.6rem; margin: 0 }
 
 .vacant {
   place-items: center;

@@ -24,7 +24,7 @@
 i { width: calc(1ch - 2px); height: 5px; margin: 0 1px; border-radius: 3px }
 .wanted { background: var(--wanted) }
 .wrong_turn { height: 2px; background: var(--wrong-turn) }
-.harmless { height: 2px; background: var(--line) }
+.harmless { height: 2px; background: var(--faint); opacity: 0.4 }
 
 .new-pairs {
   position: absolute;
