@@ -3,7 +3,7 @@ import ./remarks { Mood }
 
 // The head is centered on the origin, and is about 130 wide.
 pub view Head(mood: Mood) {
-  <g class="head">
+  <g class="head {mood.name}">
     for side in [-1, 1] {
       <circle class="fur" cx={side * 48} cy="0" r="17"/>
       <circle class="ear" cx={side * 50} cy="1" r="9.5"/>

@@ -10,6 +10,14 @@ fn tries(tab: BrowserTab) -> Int {
   tab.texts(css(".tally dd"))[0].replace(",", "").to_int() else panic("the tries are a number")
 }
 
+fn words_in_place(typed: Text) -> List<Text> {
+  var found = List<Text>()
+  if typed.starts_with("THE ") { found.push("THE") }
+  if typed.contains(" CAT ") { found.push("CAT") }
+  if typed.ends_with(" SAT") { found.push("SAT") }
+  found
+}
+
 test "an untaught monkey can't type, and one that lacks a pair can only babble" {
   tab = open_tab("/")
   expect tab.is_disabled("Type one page") and tab.is_disabled("Type until it's right")
@@ -30,8 +38,12 @@ test "the highlights and the tally agree with what's on the page" {
   near = typed.filter(text => count_slips(text, "THE CAT SAT", 3) is some(1..=3))
   expect near.size > 0 and tab.texts(css(".paper .near-miss")) == near
   expect text_of(tab, ".tally dd") == "80 | {near.size} | 0 | 0.01"
-  expect tab.texts(css(".closest .attempt")).all(text => near.has(text))
-  expect tab.texts(css(".paper b")).all(word => ["THE", "CAT", "SAT"].has(word))
+  closest = tab.texts(css(".closest .attempt"))
+  expect closest.size > 0 and closest.all(text => near.has(text))
+  expect tab.texts(css(".closest small"))
+    == closest.map(text => "try {(typed.find(text) else -1) + 1}")
+  expect tab.texts(css(".paper b"))
+    == typed.filter(text => not near.has(text)).flat_map(words_in_place)
   expect text_of(tab, ".outlook") == "On average, it takes 5,444 tries."
 
   tab.click("Type one page")
@@ -39,10 +51,21 @@ test "the highlights and the tally agree with what's on the page" {
   expect tries(tab) == 160 and text_of(tab, ".page-number") == "Page 2"
 }
 
+test "a near miss shows which key was wrong, extra or left out" {
+  (word, slip, left_out) = each(("CAP", "P", 0), ("CHAT", "H", 0), ("AT", "", 1))
+  tab = open_tab("/?say=cat")
+  teach(tab, word)
+  tab.click("Type one page")
+  wait(200ms)
+  expect text_of(tab, ".closest .attempt") == word and text_of(tab, ".closest .slip") == slip
+  expect tab.count(css(".closest .left-out")) == left_out
+}
+
 test "the monkey keeps going until the target is on the page, and can then do it again" {
   set_time_limit(120s)
   tab = open_tab("/")
   teach(tab, good_lesson)
+  var hits = 0
   for _ in 0..2 {
     before = tries(tab)
     tab.click("Type until it's right")
@@ -51,6 +74,8 @@ test "the monkey keeps going until the target is on the page, and can then do it
     at = on_page.find_last_where(text => text == "THE CAT SAT") else panic("there's no hit")
     number = tries(tab) - 80 + at + 1
     expect number > before and tab.texts(css(".hit"))[0] == "THE CAT SAT"
+    hits += on_page.count(text => text == "THE CAT SAT")
+    expect tab.texts(css(".tally dd"))[2] == "{hits}"
     expect tab.has_text(css(".outlook"), "It typed THE CAT SAT on try {number.with_commas()},")
   }
 }

@@ -1,0 +1,34 @@
+import test_tabs { BrowserTab, css, open_tab }
+import ./helpers { teach, text_of }
+
+with test_tabs
+
+// The percentage in a style such as "width: 18%".
+fn percent(tab: BrowserTab, selector: Str) -> Text {
+  style = tab.attribute(css(selector), "style") else panic("{selector} has no style")
+  (before, _) = style.cut('%')
+  before.cut(':').1?.trim() else panic("{style} has no value")
+}
+
+test "the meter's marks and its filling are on one scale" {
+  tab = open_tab("/")
+
+  // A tenfold takes 35% of the meter, so a half takes 10.5%.
+  expect [1, 2, 3].map(n => percent(tab, ".mark:nth-of-type({n})")) == ["30", "65", "89.5"]
+  expect percent(tab, ".fill") == "0"
+
+  // 1 in 11,520 is 2.116 times as long as the coach's odds, which is 0.3255 of a tenfold.
+  teach(tab, "THAT THEM CAKE CAME SAFE SAME BAT DO")
+  expect percent(tab, ".fill") == "88.6"
+}
+
+test "the monkey cheers up as the lesson improves, and three bananas leave the coach to catch" {
+  tab = open_tab("/?say=the+end")
+  expect tab.count(css("figure .puzzled")) == 1
+  teach(tab, "AND BAND BEND ENJOY EYE HE THEM")
+  expect tab.count(css("figure .hopeful")) == 1
+  teach(tab, "THEN")
+  expect tab.count(css("figure .delighted")) == 1
+  expect text_of(tab, ".headline") == "about 1 in 218"
+  expect text_of(tab, ".goal") == "All three! The old coach's best is about 1 in 199."
+}
