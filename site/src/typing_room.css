@@ -30,6 +30,11 @@ dd { margin: 0; font: 700 1.1rem/1.4 var(--typewriter) }
 .closest:empty::before { content: "None yet."; font: 0.9rem var(--font-sans) }
 li { display: flex; flex-wrap: wrap; align-items: baseline; justify-content: space-between; gap: 2px 8px; margin: 0 }
 
+/* A long target makes a long page, and Stop should stay within reach all the way down it. */
+@media (width >= 1180px) {
+  .side { position: sticky; top: 16px }
+}
+
 @media (width < 1180px) {
   .room { grid-template-columns: 16rem minmax(0, 1fr); grid-template-rows: auto 1fr }
   .sheet { grid-area: 1 / 2 / 3 }
