@@ -13,10 +13,27 @@ pub type Lesson { pub readonly target: Text, pub readonly words: List<Text> }
     every earlier in 0..later { @words[earlier] != @words[later] }
   }
 
-pub fn words_of(sentence: Str) -> List<Text> { sentence.split(' ').list().map(word => copy word) }
+// The words have no spaces in them, and with a space between each two they spell the sentence. Only
+// one list does that.
+pub fn words_of(sentence: Str) -> List<Text> {
+  claim result.size > 0 and every word in result { not word.has(' ') }
+  claim result.join(" ") == sentence
+  claim result.size == sentence.bytes.count(key => key == ' ') + 1
+
+  words = sentence.split(' ').list().map(word => copy word)
+  proof parts_rejoin(sentence, words.map(word => word.bytes), " ")
+  words
+}
+
+// The rule for any one practice word.
+pub spec fn is_allowed(word: Str, target: Str) -> Bool {
+  all_words.has(word) and not words_of(target).has(word)
+}
 
 // The words that may be practiced for this target.
 pub fn allowed_words(target: Str) -> List<Text> {
+  claim every word: Text { result.has(word) == is_allowed(word, target) }
+
   forbidden = words_of(target)
   all_words.filter(word => not forbidden.has(word))
 }
@@ -25,10 +42,36 @@ pub fn allowed_words(target: Str) -> List<Text> {
 pub fn Lesson.new(target: Str, words: [Text] = []) -> Lesson {
   claim result.target == target
   claim every word in result.words { words.has(word) }
+  claim result.words == first_allowed(words, target)
+
+  // No allowed word is dropped while there's room for it.
+  claim every word in words {
+    result.words.has(word) or not is_allowed(word, target) or result.words.size == lesson_size
+  }
 
   var lesson = Lesson { target, words: [] }
   for word in words { _ = lesson.add(word) }
   lesson
+}
+
+// The first eight different words that are allowed, in order.
+pub spec fn first_allowed(words: [Text], target: Str) -> [Text] {
+  last = words.last() else return []
+  kept = first_allowed(words[..words.size - 1], target)
+  if kept.size < 8 and is_allowed(last, target) and not kept.has(last) {
+    kept + [last]
+  } else {
+    kept
+  }
+}
+
+// A lesson that's made again from its own words, as a saved one is, is just as it was.
+pub proof fn is_made_from_its_words(lesson: Lesson) {
+  claim first_allowed(lesson.words, lesson.target) == lesson.words
+
+  prove every size in 0..=lesson.words.size {
+    first_allowed(lesson.words[..size], lesson.target) == lesson.words[..size]
+  }
 }
 
 pub fn Lesson.is_full(self) -> Bool { @words.size == lesson_size }
@@ -53,6 +96,7 @@ pub fn Lesson.remove(edit self, word: Str) {
   claim @target == old @target
   claim not @words.has(word)
   claim every other in old @words { other == word or @words.has(other) }
+  claim @words == (old @words).filter(other => other != word)
 
   if @words.find(word) is some(at) { _ = @words.remove(at) }
 }
@@ -60,6 +104,14 @@ pub fn Lesson.remove(edit self, word: Str) {
 // The lesson with this word taken out if it's there, and otherwise added. It's none if that's
 // refused.
 pub fn Lesson.toggled(self, word: Str) -> Lesson? {
+  claim (result is not none)
+    == (@words.has(word) or (@words.size < lesson_size and is_allowed(word, @target)))
+  claim if result is some(changed) {
+    changed.target == @target
+      and changed.words
+        == if @words.has(word) { @words.filter(other => other != word) } else { @words + [word] }
+  }
+
   var changed = copy self
   if @words.has(word) { changed.remove(word) } else if not changed.add(word) { return none }
   changed

@@ -24,3 +24,18 @@ test "the words on offer are just those that a lesson takes" {
     expect lesson.add(word) == allowed.has(word)
   }
 }
+
+test "a click adds a word or takes it out, and a full lesson only lets words out" {
+  seven = Lesson("HI", words_of("AN BE DO GO HE IF ME"))
+  full = seven.toggled("NO") else panic("there's room for an eighth")
+  expect full.words == words_of("AN BE DO GO HE IF ME NO")
+  expect full.toggled("ON") is none and full.toggled("NO") == seven
+  expect full.toggled("DO")?.words == words_of("AN BE GO HE IF ME NO")
+  expect Lesson("GO ON").toggled("ON") is none
+}
+
+test "every word of a long target is forbidden, down to the last" {
+  words = words_of("A AM AN AS AT BE BY DO")
+  expect words == ["A", "AM", "AN", "AS", "AT", "BE", "BY", "DO"]
+  expect Lesson("A AM AN AS AT BE BY DO", words).words.is_empty()
+}
