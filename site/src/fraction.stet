@@ -46,3 +46,20 @@ fn divide_exactly(number: Nat, divisor: Nat) -> Nat {
 pub fn Fraction.to_float(self) -> F64 {
   @top.to_integer().divide_to_float(@bottom.to_integer()) else panic("odds are at most 1")
 }
+
+// If a/b is p/q and c/d is r/s, then a/b is at least c/d just when p/q is at least r/s.
+pub proof fn equal_fractions_compare_alike(
+  a: Int,
+  b: Int,
+  p: Int,
+  q: Int,
+  c: Int,
+  d: Int,
+  r: Int,
+  s: Int,
+) {
+  require b > 0, q > 0, d > 0, s > 0, a * q == p * b, c * s == r * d
+  claim (a * d >= c * b) == (p * s >= r * q)
+
+  prove (a * d - c * b) * (q * s) == (p * s - r * q) * (b * d)
+}

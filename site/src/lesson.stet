@@ -1,6 +1,8 @@
 // A lesson is the practice words that have been chosen for one target sentence.
+import ./fraction { Fraction, equal_fractions_compare_alike }
 import ./habits { Habits }
-import ./odds { Odds, odds_of }
+import ./odds { Odds, all_ways, odds_of, right_ways }
+import ./pairs { Pair, pairs_in, pairs_of }
 import ./word_list { all_words }
 
 pub const lesson_size = 8
@@ -117,6 +119,66 @@ pub fn Lesson.toggled(self, word: Str) -> Lesson? {
   changed
 }
 
-pub fn Lesson.habits(self) -> Habits { Habits(@words) }
+pub fn Lesson.habits(self) -> Habits {
+  claim result.practiced == pairs_in(@words)
 
-pub fn Lesson.odds(self) -> Odds { odds_of(@target, @habits()) }
+  Habits(@words)
+}
+
+pub fn Lesson.odds(self) -> Odds {
+  claim (result is :possible(_)) == @teaches_target()
+  claim if result is :possible(odds) { @has_odds(odds) }
+  claim if result is :impossible(missing) {
+    every pair: Pair {
+      missing.has(pair) == (pairs_of(@target).has(pair) and not pairs_in(@words).has(pair))
+    }
+  }
+
+  odds_of(@target, @habits())
+}
+
+pub spec fn Lesson.teaches_target(self) -> Bool {
+  every pair in pairs_of(@target) { pairs_in(@words).has(pair) }
+}
+
+// The lesson's odds are `right_ways` in `all_ways`, straight from the counts of its pairs.
+pub spec fn Lesson.right_ways(self) -> Int { right_ways(pairs_of(@target), pairs_in(@words)) }
+pub spec fn Lesson.all_ways(self) -> Int { all_ways(pairs_of(@target), pairs_in(@words)) }
+
+pub spec fn Lesson.has_odds(self, odds: Fraction) -> Bool {
+  @all_ways() > 0 and odds.top.value() * @all_ways() == @right_ways() * odds.bottom.value()
+}
+
+// Whether this lesson's odds are at least one part in `parts` of the other's.
+pub spec fn Lesson.reaches(self, other: Lesson, parts: Int) -> Bool {
+  opaque
+
+  claim if self == other and parts >= 1 { result }
+
+  parts * @right_ways() * other.all_ways() >= other.right_ways() * @all_ways()
+}
+
+// Two lessons can be compared by any fractions that equal their odds.
+pub proof fn compare_by_odds(
+  lesson: Lesson,
+  odds: Fraction,
+  other: Lesson,
+  other_odds: Fraction,
+  parts: Int,
+) {
+  require lesson.has_odds(odds), other.has_odds(other_odds)
+  claim lesson.reaches(other, parts)
+    == (parts * odds.top.value() * other_odds.bottom.value()
+      >= other_odds.top.value() * odds.bottom.value())
+
+  equal_fractions_compare_alike(
+    parts * odds.top.value(),
+    odds.bottom.value(),
+    parts * lesson.right_ways(),
+    lesson.all_ways(),
+    other_odds.top.value(),
+    other_odds.bottom.value(),
+    other.right_ways(),
+    other.all_ways(),
+  )
+}

@@ -21,6 +21,7 @@ pub fn odds_of(sentence: Str, habits: Habits) -> Odds {
   claim if result is :possible(odds) {
     odds.top.value() * all_ways(route, practiced)
         == right_ways(route, practiced) * odds.bottom.value()
+      and all_ways(route, practiced) > 0
       and 0 < odds.top.value() <= odds.bottom.value()
       and every pair in route { practiced.has(pair) }
   }
@@ -31,13 +32,17 @@ pub fn odds_of(sentence: Str, habits: Habits) -> Odds {
 }
 
 // The product of how often each pair of the route was practiced.
-spec fn right_ways(route: [Pair], practiced: [Pair]) -> Int {
+pub spec fn right_ways(route: [Pair], practiced: [Pair]) -> Int {
+  claim result >= 0
+
   last = route.last() else return 1
   right_ways(route[..route.size - 1], practiced) * practiced.count(seen => seen == last)
 }
 
 // The product of how often each pair's first key was practiced, whatever came next.
-spec fn all_ways(route: [Pair], practiced: [Pair]) -> Int {
+pub spec fn all_ways(route: [Pair], practiced: [Pair]) -> Int {
+  claim result >= 0
+
   last = route.last() else return 1
   all_ways(route[..route.size - 1], practiced) * practiced.count(seen => seen.from == last.from)
 }
