@@ -17,6 +17,13 @@ pub fn odds_of(sentence: Str, habits: Habits) -> Odds {
     }
   }
 
+  // None is named twice, so the list's size is the number of pairs that are missing.
+  claim if result is :impossible(missing) {
+    every later in 0..missing.size {
+      every earlier in 0..later { missing[earlier] != missing[later] }
+    }
+  }
+
   // Other odds are the product of the chances along the way, and are never zero in disguise.
   claim if result is :possible(odds) {
     odds.top.value() * all_ways(route, practiced)

@@ -27,6 +27,9 @@ pub fn pairs_in(words: [Text]) -> List<Pair> { words.flat_map(word => pairs_of(w
 pub fn distinct<T: Equal + Copy + Owned>(items: [T]) -> List<T> {
   claim every item in items { result.has(item) }
   claim every item in result { items.has(item) }
+  claim every later in 0..result.size {
+    every earlier in 0..later { result[earlier] != result[later] }
+  }
 
   var kept = List<T>()
   for item in items {
