@@ -7,11 +7,17 @@ pub data Advice { drop: Text?, add: Text, outcome: Lesson }
 
 // It's none once the lesson is as good as the coach's.
 pub fn advise(lesson: Lesson, coach: Lesson) -> Advice? {
+  claim if result is some(advice) { is_sound(advice, lesson, coach) }
+
   if not beats(coach, lesson) { return none }
 
   var options = List<Advice>()
   for add in coach.words.filter(word => not lesson.words.has(word)) {
+    invariant every option in options { is_sound(option, lesson, coach) }
+
     for drop in droppable(lesson, coach) {
+      invariant every option in options { is_sound(option, lesson, coach) }
+
       var outcome = copy lesson
       if drop is some(word) { outcome.remove(word) }
       if outcome.add(add) { options.push(Advice { drop, add, outcome }) }
@@ -19,6 +25,19 @@ pub fn advise(lesson: Lesson, coach: Lesson) -> Advice? {
   }
 
   options.max_by(option => merit(option.outcome))
+}
+
+// Taking the advice does just what it says, and brings the lesson one word nearer to the coach's.
+pub spec fn is_sound(advice: Advice, lesson: Lesson, coach: Lesson) -> Bool {
+  coach.words.has(advice.add)
+    and not lesson.words.has(advice.add)
+    and advice.outcome.target == lesson.target
+    and match advice.drop {
+      some(drop) => lesson.words.has(drop)
+        and not coach.words.has(drop)
+        and advice.outcome.words == lesson.words.filter(word => word != drop) + [advice.add]
+      none => advice.outcome.words == lesson.words + [advice.add]
+    }
 }
 
 // Nothing has to go while there's room.

@@ -182,3 +182,9 @@ pub proof fn compare_by_odds(
     other.all_ways(),
   )
 }
+
+// A lesson reaches whatever a worse one does.
+pub proof fn better_reaches_too(better: Lesson, worse: Lesson, goal: Lesson, parts: Int) {
+  require parts > 0, not worse.reaches(better, 1), worse.all_ways() > 0
+  claim if worse.reaches(goal, parts) { better.reaches(goal, parts) }
+}

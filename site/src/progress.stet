@@ -1,7 +1,7 @@
 // What's saved in the browser. It's only lists of words, and they go through the rules of a lesson
 // again when they're read, so a save that's been edited can't break those.
 import json { Json }
-import ./lesson { Lesson }
+import ./lesson { Lesson, better_reaches_too, compare_by_odds, is_made_from_its_words, lesson_size }
 import ./puzzle { Puzzle }
 
 pub data Notes { words: List<Text> = [], best_words: List<Text> = [] }
@@ -26,6 +26,17 @@ pub fn Progress.bananas(self, puzzle: Puzzle) -> Int {
 }
 
 pub fn Progress.record(edit self, lesson: Lesson) {
+  claim @lesson(lesson.target) == lesson
+  claim if (old self).best_lesson(lesson.target) returns was
+      and @best_lesson(lesson.target) returns best {
+    best == if beats(lesson, was) { lesson } else { was }
+  }
+
+  claim every target: Text {
+    target == lesson.target or @by_target.get(target) == (old @by_target).get(target)
+  }
+
+  proof is_made_from_its_words(lesson)
   is_best = beats(lesson, @best_lesson(lesson.target))
   edit notes = @by_target.get_or_insert(lesson.target, Notes {})
   notes.words = lesson.words
@@ -34,8 +45,28 @@ pub fn Progress.record(edit self, lesson: Lesson) {
 
 // Only a full lesson that makes the target possible can beat another.
 pub fn beats(lesson: Lesson, other: Lesson) -> Bool {
+  claim result == (is_solution(lesson) and not (is_solution(other) and other.reaches(lesson, 1)))
+
   :possible(odds) = lesson.odds() else return false
   if not lesson.is_full() { return false }
   :possible(other_odds) = other.odds() else return true
+  proof compare_by_odds(other, other_odds, lesson, odds, 1)
   not other.is_full() or other_odds.is_less_than(odds)
+}
+
+pub spec fn is_solution(lesson: Lesson) -> Bool {
+  lesson.words.size == lesson_size and lesson.teaches_target()
+}
+
+// A new best lesson never costs the player a banana.
+pub proof fn bananas_are_never_lost(puzzle: Puzzle, best: Lesson, lesson: Lesson) {
+  require beats(lesson, best)
+  claim if puzzle.bananas_for(best) returns had and puzzle.bananas_for(lesson) returns has {
+    has >= had
+  }
+
+  if is_solution(best) {
+    better_reaches_too(lesson, best, puzzle.coach, 10)
+    better_reaches_too(lesson, best, puzzle.coach, 2)
+  }
 }
