@@ -3,7 +3,7 @@ import ./fraction { Fraction, equal_fractions_compare_alike }
 import ./habits { Habits }
 import ./odds { Odds, all_ways, odds_of, right_ways }
 import ./pairs { Pair, pairs_in, pairs_of }
-import ./word_list { all_words }
+import ./word_list { all_words, words_are_capitals }
 
 pub const lesson_size = 8
 
@@ -121,7 +121,9 @@ pub fn Lesson.toggled(self, word: Str) -> Lesson? {
 
 pub fn Lesson.habits(self) -> Habits {
   claim result.practiced == pairs_in(@words)
+  claim every seen in result.practiced { seen.to is ' ' | 'A'..='Z' }
 
+  proof words_are_capitals()
   Habits(@words)
 }
 

@@ -2,6 +2,7 @@
 import random { Rng }
 import ./lesson { Lesson, words_of }
 import ./monkey { Monkey }
+import ./pairs { pairs_in }
 import ./proofreading { count_slips, slips_allowed }
 
 pub const tries_per_page = 80
@@ -29,6 +30,15 @@ pub fn Manuscript.is_page_full(self) -> Bool { @page.size == tries_per_page }
 
 // Types this many tries, but stops at the end of a page that has a hit, so that it can be seen.
 pub fn Manuscript.type_tries(edit self, count: Int, edit rng: Rng) {
+  require not @lesson.words.is_empty()
+
+  // Each try is by the habits that the odds come from, and has as many words as the target.
+  claim before Monkey.type_words(typist, length, _) {
+    typist.can_start()
+      and typist.habits.practiced == pairs_in(old @lesson.words)
+      and length == words_of(old @lesson.target).size
+  }
+
   monkey = Monkey(@lesson.habits())
   word_count = words_of(@lesson.target).size
   for _ in 0..count {

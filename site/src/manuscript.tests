@@ -1,4 +1,6 @@
 import random
+import ./pairs { distinct, pairs_of }
+import ./puzzle { built_in }
 
 fn manuscript_of(tries: [Str]) -> Manuscript {
   var manuscript = Manuscript(Lesson("THE CAT SAT"))
@@ -36,4 +38,28 @@ test "a long run stops at the end of the first page that has a hit" (seed: u8) {
   manuscript.type_tries(100_000, edit rng)
   expect manuscript.is_page_full() and manuscript.hits > 0
   expect manuscript.page.count(attempt => attempt.text == "THE END") == manuscript.hits
+}
+
+test "every try has as many words as the target, and takes each step as often as its chance says" {
+  lesson = built_in()[each(0..9)].coach
+  var manuscript = Manuscript(lesson), rng = random.new(7), typed = List<Text>()
+  for _ in 0..25 {
+    manuscript.type_tries(80, edit rng)
+    typed.append(manuscript.page.map(attempt => attempt.text))
+  }
+
+  expect manuscript.tries == 2000 and typed.size == 2000
+  expect typed.all(text => text.words().list().size == lesson.target.words().list().size)
+
+  (practiced, pressed) = (pairs_in(lesson.words), typed.flat_map(text => pairs_of(text)))
+  expect pressed.all(pair => practiced.has(pair))
+  for pair in distinct(practiced) {
+    chance = F64(practiced.count(seen => seen == pair))
+      / F64(practiced.count(seen => seen.from == pair.from))
+    expected = chance * F64(pressed.count(seen => seen.from == pair.from))
+
+    // This allows four standard deviations.
+    expect (F64(pressed.count(seen => seen == pair)) - expected).abs()
+      <= 4.0 * (expected * (1.0 - chance)).sqrt()
+  }
 }

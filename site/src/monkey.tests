@@ -30,4 +30,17 @@ test "each sentence turns up as often as its odds say" {
   }
 }
 
+test "every choice gets its turn, even where a key was practiced more than eight times" {
+  // A is followed by N five times, by an end five times, by L twice, and by Y, K and M once.
+  monkey = Monkey(Habits(words_of("BANANA PANDA KAYAK KOALA LLAMA ALPHA CAN MANY")))
+  var rng = random.new(7), drawn = ""
+  for _ in 0..15_000 { drawn.push_char(Char(monkey.key_after('A', edit rng))) }
+
+  for (key, times) in [('N', 5), (' ', 5), ('L', 2), ('Y', 1), ('K', 1), ('M', 1)] {
+    expected = F64(times) * 1000.0
+    expect (F64(drawn.bytes.count(next => Char(next) == key)) - expected).abs()
+      < 4.0 * expected.sqrt()
+  }
+}
+
 expect not Monkey(Habits([])).can_start()
