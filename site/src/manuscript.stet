@@ -3,7 +3,7 @@ import random { Rng }
 import ./lesson { Lesson, words_of }
 import ./monkey { Monkey }
 import ./pairs { pairs_in }
-import ./proofreading { count_slips, slips_allowed }
+import ./proofreading { count_slips, fewest_slips, slips_allowed }
 
 pub const tries_per_page = 80
 const closest_kept = 5
@@ -20,6 +20,32 @@ pub type Manuscript {
   pub readonly page: List<Attempt> = [],
   // The different near misses with the fewest slips, and among equals the earliest.
   pub readonly closest: List<Attempt> = [],
+}
+  claim @hits >= 0 and @near_misses >= 0 and @hits + @near_misses <= @tries
+  // The page has the latest tries, in order, since the last multiple of a page.
+  claim @page.size == if @tries == 0 { 0 } else { (@tries - 1) % tries_per_page + 1 }
+  claim every at in 0..@page.size { @page[at].number == @tries - @page.size + at + 1 }
+  claim every attempt in @page { is_marked_right(attempt, @lesson.target) }
+  claim @closest.size <= closest_kept
+  claim every attempt in @closest {
+    is_marked_right(attempt, @lesson.target) and attempt.slips is some(1..)
+  }
+  // The latest hit is a real one, and none on the page is later.
+  claim every attempt in @page {
+    attempt.text != @lesson.target or (@latest_hit is some(number) and number >= attempt.number)
+  }
+  claim if @latest_hit is some(number) {
+    1 <= number <= @tries
+      and (number <= @tries - @page.size
+        or @page[number - (@tries - @page.size) - 1].text == @lesson.target)
+  }
+
+pub spec fn is_marked_right(attempt: Attempt, target: Str) -> Bool {
+  slips = fewest_slips(attempt.text, target)
+  match attempt.slips {
+    some(marked) => marked == slips and slips <= slips_allowed(target)
+    none => slips > slips_allowed(target)
+  }
 }
 
 pub fn Manuscript.new(lesson: Lesson) -> Manuscript { Manuscript { lesson } }
@@ -39,6 +65,16 @@ pub fn Manuscript.type_tries(edit self, count: Int, edit rng: Rng) {
       and length == words_of(old @lesson.target).size
   }
 
+  claim @lesson == old @lesson
+  claim @tries == old @tries + max(count, 0)
+    or (@tries < old @tries + count and @is_page_full() and @page_has_hit())
+
+  // Every try that's typed is counted.
+  claim @tries == old @tries + Monkey.type_words.calls.size
+
+  // The monkey never types a target that the page calls impossible.
+  claim @hits == old @hits or @lesson.teaches_target()
+
   monkey = Monkey(@lesson.habits())
   word_count = words_of(@lesson.target).size
   for _ in 0..count {
@@ -48,27 +84,41 @@ pub fn Manuscript.type_tries(edit self, count: Int, edit rng: Rng) {
 }
 
 pub fn Manuscript.page_has_hit(self) -> Bool {
+  claim result == any attempt in @page { attempt.text == @lesson.target }
+
   @latest_hit is some(number) and number > @tries - @page.size
 }
 
 fn Manuscript.record(edit self, take text: Text) {
+  spec slips_made = fewest_slips(old text, old @lesson.target)
+  claim @lesson == old @lesson and @tries == old @tries + 1
+  claim @page.last()?.text == old text
+  claim @page[..@page.size - 1] == if (old @page).size == tries_per_page { [] } else { old @page }
+  claim @hits == old @hits + (if old text == @lesson.target { 1 } else { 0 })
+  claim @near_misses
+    == old @near_misses + (if 0 < slips_made <= slips_allowed(@lesson.target) { 1 } else { 0 })
+
   if @is_page_full() { @page.clear() }
   @tries += 1
   slips = count_slips(text, @lesson.target, slips_allowed(@lesson.target))
   attempt = Attempt { number: @tries, text, slips }
   match slips {
     some(0) => (@hits, @latest_hit) = (@hits + 1, some(@tries))
-    some(_) => @note_near_miss(attempt)
+    some(_) => {
+      @near_misses += 1
+      keep_if_close(edit @closest, attempt)
+    }
     none => {}
   }
 
   @page.push(attempt)
 }
 
-fn Manuscript.note_near_miss(edit self, attempt: Attempt) {
-  @near_misses += 1
-  if @closest.any(kept => kept.text == attempt.text) { return }
-  @closest.push(attempt)
-  @closest.sort_by(kept => kept.slips else panic("a near miss has a count of slips"))
-  @closest.truncate(closest_kept)
+fn keep_if_close(edit closest: List<Attempt>, attempt: Attempt) {
+  claim every kept in closest { kept == attempt or (old closest).has(kept) }
+
+  if closest.any(kept => kept.text == attempt.text) { return }
+  closest.push(attempt)
+  closest.sort_by(kept => kept.slips else panic("a near miss has a count of slips"))
+  closest.truncate(closest_kept)
 }

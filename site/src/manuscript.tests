@@ -63,3 +63,22 @@ test "every try has as many words as the target, and takes each step as often as
       <= 4.0 * (expected * (1.0 - chance)).sqrt()
   }
 }
+
+test "the tally and the closest calls are those of all the pages, and not just the last" (
+  seed: u8,
+) {
+  lesson = Lesson("THE END", words_of("AND BAND BEND ENJOY EYE HE THEM THEN"))
+  var manuscript = Manuscript(lesson), rng = random.new(seed), typed = List<Attempt>()
+  for _ in 0..4 {
+    manuscript.type_tries(80, edit rng)
+    typed.extend(manuscript.page)
+  }
+
+  hits = typed.filter(attempt => attempt.text == "THE END")
+  near = typed.filter(attempt => attempt.slips is some(1..=2))
+  expect (manuscript.hits, manuscript.near_misses) == (hits.size, near.size)
+  expect manuscript.latest_hit == hits.last()?.number
+
+  firsts = near.filter(attempt => near.first_where(other => other.text == attempt.text) == attempt)
+  expect manuscript.closest == firsts.sorted_by(attempt => attempt.slips else 0).first_items(5)
+}
