@@ -32,3 +32,22 @@ test "the monkey cheers up as the lesson improves, and three bananas leave the c
   expect text_of(tab, ".headline") == "about 1 in 218"
   expect text_of(tab, ".goal") == "All three! The old coach's best is about 1 in 199."
 }
+
+test "every missing pair is named, however many there are" {
+  tab = open_tab("/?say=the+quick+brown+fox")
+  expect text_of(tab, ".reason p") == "Exactly 0, for want of 20 pairs:"
+  expect tab.texts(css(".missing-pairs button")) == [
+    "start→T", "T→H", "H→E", "E→end", "start→Q", "Q→U", "U→I", "I→C", "C→K", "K→end",
+    "start→B", "B→R", "R→O", "O→W", "W→N", "N→end", "start→F", "F→O", "O→X", "X→end",
+  ]
+}
+
+test "a denominator too long for a machine integer is shown in full" {
+  tab = open_tab("/?say={"o".repeat(24)}")
+  teach(tab, "OX ZOO ON OF OR OLD OWL OAK")
+
+  // ␣O is 7/8, and the 23 OOs and O␣ are each 1/9.
+  expect text_of(tab, ".fraction > span") == "7 | / | 638,131,544,614,980,078,906,888"
+  expect text_of(tab, ".headline") == "about 1 in 91.2 sextillion"
+  expect text_of(tab, ".outlook") == "On average, it takes 91.2 sextillion tries."
+}

@@ -21,9 +21,14 @@ pub fn pair_with_chance(pair: Pair, chance: Chance) -> Text {
 }
 
 pub fn with_commas(number: Nat) -> Text {
+  // However long the number is, no digit is lost or changed.
+  claim result.bytes.filter(key => key != ',') == decimal(number.value())
+
   digits = number.decimal()
   var text = ""
   for i, digit in digits.bytes {
+    invariant text.bytes.filter(key => key != ',') == digits.bytes[..i]
+
     if i > 0 and (digits.size - i) % 3 == 0 { text.push(',') }
     text.push_char(Char(digit))
   }

@@ -4,6 +4,10 @@ expect pair_name(Pair { from: 'E', to: space }) == "E→end"
 expect with_commas(Nat.from_u64(999)) == "999"
 expect with_commas(Nat.from_u64(1_234_567)) == "1,234,567"
 
+test "commas go where they do in a machine integer" (number: Size) {
+  expect with_commas(Nat.from_u64(u64(number))) == number.with_commas()
+}
+
 test "odds say “about” whenever they're rounded" {
   expect one_in(Fraction(2, 128)) == "1 in 64"
   expect one_in(Fraction(1, 999_999)) == "1 in 999,999"
