@@ -16,6 +16,16 @@ var latest = Manuscript(game.lesson)
 // What was typed under another lesson says nothing about these odds, so it isn't shown.
 pub live manuscript = if @latest.lesson == game.lesson { @latest } else { Manuscript(game.lesson) }
 
+// The old pages are thrown away too, or undoing the change would bring them back.
+task start_over {
+  restart on game.lesson
+
+  if @latest.lesson != game.lesson {
+    type_until.stop()
+    @latest = Manuscript(game.lesson)
+  }
+}
+
 pub action type_until(goal: Goal) {
   restart if running
 

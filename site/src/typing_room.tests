@@ -120,3 +120,55 @@ test "the button by the odds types one page of babble, or goes on to a hit if th
   tab.click("Set the monkey typing")
   expect becomes_true(60s, () => tab.count(css(".hit")) > 0)
 }
+
+test "each run types new tries, even after a reload" {
+  tab = open_tab("/")
+  teach(tab, good_lesson)
+  var pages = Set<List<Text>>()
+  for run in 0..3 {
+    if run == 2 { tab.reload() }
+    tab.click("Type one page")
+    wait(3s)
+    pages.add(tab.texts(css(".paper .attempt")))
+  }
+
+  expect pages.size == 3 and pages.all(page => page.size == 80)
+}
+
+test "a long target gets tries of its own length, from all eight words" {
+  tab = open_tab("/?say=the+quick+brown+fox")
+  teach(tab, "AGE BOX BRICK BROW DOWN FOAM QUIZ THEM")
+  tab.click("Type one page")
+  wait(3s)
+  typed = tab.texts(css(".paper .attempt"))
+  expect typed.size == 80 and typed.all(text => text.words().list().size == 4)
+
+  // Each of the words has a pair that none of the others teaches.
+  for pair in ["AG", "OX", "CK", "RO", "WN", "FO", "IZ", "TH"] {
+    expect typed.any(text => text.contains(pair))
+  }
+}
+
+test "the old pages don't come back when a change to the lesson is undone" {
+  tab = open_tab("/")
+  teach(tab, "SAD")
+  tab.click("Type one page")
+  wait(3s)
+  expect tries(tab) == 80
+  teach(tab, "THAT")
+  tab.click("Remove THAT")
+  expect tries(tab) == 0 and tab.count(css(".attempt")) == 0
+}
+
+test "a monkey stops when a second tab changes its lesson, even to no words at all" {
+  (tab, other) = (open_tab("/"), open_tab("/"))
+  teach(tab, "SAD")
+  for each_tab in [tab, other] { each_tab.click("Type one page") }
+  wait(300ms)
+  expect tries(tab) > 0 and tries(other) > 0
+  other.click("Clear")
+  wait(1s)
+  for each_tab in [tab, other] {
+    expect tries(each_tab) == 0 and not each_tab.is_visible("Stop")
+  }
+}
