@@ -1,0 +1,129 @@
+// Compares the whole page with a plain model of the spec, which shares no code with it.
+import big { Nat }
+import json
+import random
+import test_tabs { BrowserTab, css, open_tab }
+import ./helpers { lesson_shown, teach, text_of }
+import ./progress { Notes, Progress }
+import ./puzzle { built_in }
+import ./word_list { all_words }
+
+with test_tabs
+
+// Each pair is two characters, and a space stands for a start or an end.
+fn model_pairs(words: [Text]) -> List<Text> {
+  words.flat_map(word => List.filled_by(word.size + 1, at => copy " {word} "[at..at + 2]))
+}
+
+fn model_chance(pair: Str, words: [Text]) -> (Int, Int) {
+  practiced = model_pairs(words)
+  (practiced.count(seen => seen == pair), practiced.count(seen => seen[0] == pair[0]))
+}
+
+fn model_name(pair: Str) -> Text {
+  "{pair[..1].replace(" ", "start")}→{pair[1..].replace(" ", "end")}"
+}
+
+// The odds, which aren't in lowest terms.
+fn model_odds(target: Str, words: [Text]) -> (Nat, Nat) {
+  var top = Nat.from_u64(1), bottom = Nat.from_u64(1)
+  for pair in model_pairs([target]) {
+    (times, out_of) = model_chance(pair, words)
+    top = top.mul(Nat.from_u64(u64(times)))
+    bottom = bottom.mul(Nat.from_u64(u64(out_of)))
+  }
+
+  (top, bottom)
+}
+
+fn model_bananas(target: Str, words: [Text], coach_words: [Text]) -> Int {
+  ((top, bottom), (coach_top, coach_bottom)) =
+    (model_odds(target, words), model_odds(target, coach_words))
+  if words.size < 8 or top.is_zero() { return 0 }
+  1 + [10, 2].count(parts => {
+    top.mul(Nat.from_u64(u64(parts))).mul(coach_bottom).compare(coach_top.mul(bottom)) >= 0
+  })
+}
+
+fn expect_steps(tab: BrowserTab, target: Str, words: [Text]) {
+  expect tab.texts(css(".key")).join("") == target.replace(" ", "")
+  expect tab.texts(css(".step")) == model_pairs([target]).map(pair => {
+    (times, out_of) = model_chance(pair, words)
+    if times == 0 { "0" } else { "{times}/{out_of}" }
+  })
+}
+
+fn expect_odds(tab: BrowserTab, target: Str, words: [Text]) {
+  var missing = List<Text>()
+  for pair in model_pairs([target]) {
+    if model_chance(pair, words).0 == 0 and not missing.has(pair) { missing.push(pair) }
+  }
+
+  expect tab.texts(css(".missing-pairs button")) == missing.map(pair => model_name(pair))
+  expect (text_of(tab, ".headline") == "Impossible") == (missing.size > 0)
+  if missing.size > 0 { return }
+
+  shown =
+    tab.texts(css(".fraction > span")).filter_map(text => Nat.parse_decimal(text.replace(",", "")))
+  (top, bottom) = model_odds(target, words)
+  common = top.gcd(bottom)
+  expect shown.map(number => number.mul(common)) == [top, bottom]
+}
+
+fn expect_arrows(tab: BrowserTab, target: Str, words: [Text]) {
+  route = model_pairs([target])
+  pairs = Set.of(model_pairs(words) + route)
+  expect tab.count(css(".arrow")) == pairs.size
+  for pair in pairs {
+    (times, out_of) = model_chance(pair, words)
+    role = if route.has(pair) {
+      "wanted"
+    } else if " {target}".contains(pair[..1]) {
+      "wrong_turn"
+    } else {
+      "harmless"
+    }
+
+    kind = if times == 0 { ".missing" } else { ":not(.missing)" }
+    chance = if times == 0 { "never practiced" } else { "{times} in {out_of}" }
+    expect tab.count(css(".arrow.{role}{kind}[aria-label='{model_name(pair)}: {chance}']")) == 1
+  }
+}
+
+fn expect_page(tab: BrowserTab, target: Str, words: [Text], coach_words: [Text]) {
+  expect lesson_shown(tab) == words.join(" ")
+  expect_steps(tab, target, words)
+  expect_odds(tab, target, words)
+  expect_arrows(tab, target, words)
+  expect tab.count(css(".meter .earned")) == model_bananas(target, words, coach_words)
+}
+
+test "every built-in target's page agrees with the model, from no words to the coach's eight" {
+  set_time_limit(120s)
+  coach = built_in()[each(0..9)].coach
+  tab = open_tab("/?say={coach.target.replace(" ", "+")}")
+  expect_page(tab, coach.target, [], coach.words)
+  teach(tab, coach.words.join(" "))
+  expect_page(tab, coach.target, coach.words, coach.words)
+}
+
+// Most lessons that are picked at random are impossible, so these stay near the coach's.
+test "the page agrees with the model when any one of the coach's words is swapped for another" {
+  set_time_limit(120s)
+  which = each(0..9)
+  coach = built_in()[which].coach
+  tab = open_tab("/?say={coach.target.replace(" ", "+")}")
+  others = all_words.filter(
+    word => not coach.words.has(word) and not " {coach.target} ".contains(" {word} ")
+  )
+  var rng = random.new(which)
+  for place in 0..8 {
+    var words = copy coach.words
+    words[place] = others[rng.below(others.size)]
+    tab.store(:local, "progress", json.encode(Progress {
+      by_target: Map.of([coach.target], target => (target, Notes { words })),
+    }))
+
+    expect_page(tab, coach.target, words, coach.words)
+  }
+}
