@@ -21,6 +21,13 @@ pub fn Refusal.message(self) -> Text {
 }
 
 pub fn puzzle_for(written: Str) -> Puzzle fails Refusal {
+  claim if succeeds { result.coach.target == tidy(written) }
+
+  // A pair is only called unteachable if the target needs it, and no allowed word has it.
+  claim if fails :unteachable(pair) {
+    pairs_of(tidy(written)).has(pair) and not pairs_in(allowed_words(tidy(written))).has(pair)
+  }
+
   target = tidy(written)
   if built_in().first_where(puzzle => puzzle.target() == target) is some(known) { return known }
 
@@ -39,6 +46,8 @@ pub fn puzzle_for(written: Str) -> Puzzle fails Refusal {
 
 // The sentence in capitals, with no punctuation and one space between its words.
 fn tidy(written: Str) -> Text fails Refusal {
+  claim if succeeds { 0 < result.size <= longest_target }
+
   var letters = ""
   for char in written.upper_ascii().chars {
     match char {
