@@ -44,6 +44,11 @@ pub action type_until(goal: Goal) {
 
 // A small batch never runs over the end of a page, and a large one always ends with a full page.
 fn batch_size(pace: F64, tries_so_far: Int) -> Int {
+  require tries_so_far >= 0
+  claim result > 0
+  claim (tries_so_far + result) % tries_per_page == 0
+    or tries_so_far % tries_per_page + result < tries_per_page
+
   wanted = pace.to_int_clamped(1, Int.max_value())
   rest_of_page = tries_per_page - tries_so_far % tries_per_page
   min(wanted, rest_of_page) + wanted / tries_per_page * tries_per_page
