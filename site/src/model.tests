@@ -6,6 +6,7 @@ import test_tabs { BrowserTab, css, open_tab }
 import ./helpers { lesson_shown, teach, text_of }
 import ./progress { Notes, Progress }
 import ./puzzle { built_in }
+import ./targets { puzzle_for }
 import ./word_list { all_words }
 
 with test_tabs
@@ -92,6 +93,8 @@ fn expect_arrows(tab: BrowserTab, target: Str, words: [Text]) {
 
 fn expect_page(tab: BrowserTab, target: Str, words: [Text], coach_words: [Text]) {
   expect lesson_shown(tab) == words.join(" ")
+  expect text_of(tab, ".words-panel h2 small") == "{words.size} of 8"
+  expect tab.count(css(".tray .marks i")) == model_pairs(words).size
   expect_steps(tab, target, words)
   expect_odds(tab, target, words)
   expect_arrows(tab, target, words)
@@ -105,6 +108,39 @@ test "every built-in target's page agrees with the model, from no words to the c
   expect_page(tab, coach.target, [], coach.words)
   teach(tab, coach.words.join(" "))
   expect_page(tab, coach.target, coach.words, coach.words)
+}
+
+test "the page agrees with the model for the most pairs, the most words and a very long word" {
+  set_time_limit(120s)
+  target = each("THORNIGHT CLOUDEER SWAMP", "A I A I A I A I A I A AM", "INTERNATIONALIZATION")
+  coach_words = puzzle_for(target).coach.words
+  tab = open_tab("/?say={target.replace(" ", "+")}")
+  expect_page(tab, target, [], coach_words)
+  teach(tab, coach_words.join(" "))
+  expect_page(tab, target, coach_words, coach_words)
+}
+
+test "a crowded web agrees with the model, and each key lists all that follows it" {
+  set_time_limit(120s)
+  words: List<Text> = [
+    "ADMIRE", "BRONZE", "CATNIP", "DELUXE", "FLYING", "HURRAH", "OBJECT", "SUBWAY",
+  ]
+  coach = built_in()[6].coach
+  tab = open_tab("/?say=the+quick+brown+fox")
+  teach(tab, words.join(" "))
+  expect_page(tab, coach.target, words, coach.words)
+
+  for from in " ABCDEFGHIJKLMNOPQRSTUVWXYZ".chars {
+    tab.click("What follows {"{from}".replace(" ", "space")}")
+    expect text_of(tab, ".next-keys strong")
+      == if from == ' ' { "To start a word:" } else { "After {from}:" }
+    leaving = Set.of(model_pairs(words).filter(pair => pair.starts_with("{from}")))
+    expect tab.count(css(".next")) == leaving.size
+    for pair in leaving {
+      (times, out_of) = model_chance(pair, words)
+      expect tab.texts(css(".next")).has("{pair[1..].replace(" ", "end")} {times}/{out_of}")
+    }
+  }
 }
 
 // Most lessons that are picked at random are impossible, so these stay near the coach's.

@@ -1,5 +1,8 @@
+import json
 import test_tabs { BrowserTab, css, open_tab, role, wait }
 import ./helpers { lesson_shown, teach, text_of }
+import ./progress { Progress }
+import ./puzzle { built_in }
 
 with test_tabs
 
@@ -70,4 +73,14 @@ test "a link to a sentence that can't be a target says so, and offers the first"
   tab = open_tab("/?say=route+66")
   expect target_shown(tab) == "THECATSAT"
   expect tab.has_text(css(".alert"), "The typewriter has only the letters A to Z and a space bar.")
+}
+
+test "every built-in target's bananas count toward the harvest" {
+  tab = open_tab("/")
+  var progress = Progress {}
+  for puzzle in built_in() { progress.record(puzzle.coach) }
+  tab.store(:local, "progress", json.encode(progress))
+  expect text_of(tab, ".harvest") == "27 of 27"
+  tab.click("Targets")
+  expect tab.count(css(".targets .earned")) == 27
 }

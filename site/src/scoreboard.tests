@@ -51,3 +51,15 @@ test "a denominator too long for a machine integer is shown in full" {
   expect text_of(tab, ".headline") == "about 1 in 91.2 sextillion"
   expect text_of(tab, ".outlook") == "On average, it takes 91.2 sextillion tries."
 }
+
+test "a numerator too long for a machine integer is shown in full" {
+  tab = open_tab("/?say={"o".repeat(24)}")
+  teach(tab, "OX ZOO MOO TOO BOOK COOK FOOD GOOD")
+
+  // ␣O is 1/8, each of the 23 OOs is 7/15, and O␣ is 3/15.
+  expect text_of(tab, ".fraction > span")
+    == "27,368,747,340,080,916,343 | / | 44,890,965,856,075,286,865,234,375,000"
+
+  // 27 to the 25th power is 6.083 × 10^35.
+  expect text_of(tab, ".untrained") == "Hitting keys blindly, it's about 1 in 608 decillion."
+}

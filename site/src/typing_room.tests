@@ -40,6 +40,8 @@ test "the highlights and the tally agree with what's on the page" {
   expect text_of(tab, ".tally dd") == "80 | {near.size} | 0 | 0.01"
   closest = tab.texts(css(".closest .attempt"))
   expect closest.size > 0 and closest.all(text => near.has(text))
+  expect closest.size == min(5, Set.of(near).size)
+  expect text_of(tab, ".tally .note") == "A near miss has at most 3 keys wrong, extra or left out."
   expect tab.texts(css(".closest small"))
     == closest.map(text => "try {(typed.find(text) else -1) + 1}")
   expect tab.texts(css(".paper b"))
@@ -49,6 +51,9 @@ test "the highlights and the tally agree with what's on the page" {
   tab.click("Type one page")
   wait(3s)
   expect tries(tab) == 160 and text_of(tab, ".page-number") == "Page 2"
+
+  // That's 160 tries at 9 in 49,000.
+  expect tab.texts(css(".tally dd"))[3] == "0.03"
 }
 
 test "a near miss shows which key was wrong, extra or left out" {

@@ -22,3 +22,12 @@ test "a number that rounds up takes the next name" {
   expect rough_number(999_700_000.0) == "1 billion"
   expect rough_number(2.5e37) == "25,000 decillion"
 }
+
+test "each thousandfold has its own name" {
+  names = [6, 9, 12, 15, 18, 21, 24, 27, 30, 33].map(
+    zeros => rough_number(("2e{zeros}".to_float() else 0.0))
+  )
+  expect names.join(", ")
+    == "2 million, 2 billion, 2 trillion, 2 quadrillion, 2 quintillion, "
+      + "2 sextillion, 2 septillion, 2 octillion, 2 nonillion, 2 decillion"
+}
