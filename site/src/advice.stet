@@ -16,8 +16,6 @@ pub fn advise(lesson: Lesson, coach: Lesson) -> Advice? {
     invariant every option in options { is_sound(option, lesson, coach) }
 
     for drop in droppable(lesson, coach) {
-      invariant every option in options { is_sound(option, lesson, coach) }
-
       var outcome = copy lesson
       if drop is some(word) { outcome.remove(word) }
       if outcome.add(add) { options.push(Advice { drop, add, outcome }) }

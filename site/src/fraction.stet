@@ -61,5 +61,6 @@ pub proof fn equal_fractions_compare_alike(
   require b > 0, q > 0, d > 0, s > 0, a * q == p * b, c * s == r * d
   claim (a * d >= c * b) == (p * s >= r * q)
 
+  // The two differences are the same but for positive factors, so they have the same sign.
   prove (a * d - c * b) * (q * s) == (p * s - r * q) * (b * d)
 }

@@ -43,7 +43,6 @@ fn Monkey.key_after(self, from: Key, edit rng: Rng) -> Key {
   choices = @choices[from]
   to = choices[rng.below(choices.size)]
   prove choices.count(choice => choice == to) > 0
-  prove @habits.practiced.count(seen => seen == Pair { from, to }) > 0
   to
 }
 

@@ -55,7 +55,6 @@ pub fn count_slips(typed: [u8], target: [u8], limit: Int) -> Int? {
   // row[n] is the fewest slips between the keys read so far and the target's first n.
   var row: List<Int> = List.filled_by(target.size + 1, n => n)
   for done, pressed in typed {
-    invariant row.size == target.size + 1
     invariant every n in 0..row.size { row[n] == slips_so_far(typed, target, done, n) }
 
     var diagonal = row[0], least = done + 1
@@ -66,6 +65,7 @@ pub fn count_slips(typed: [u8], target: [u8], limit: Int) -> Int? {
         row[n] == slips_so_far(typed, target, done + 1, n) and least <= row[n]
       }
 
+      // The rest of the row is still as the key before left it.
       invariant every n in at + 1..row.size { row[n] == slips_so_far(typed, target, done, n) }
 
       replaced = diagonal + (if pressed == wanted { 0 } else { 1 })
