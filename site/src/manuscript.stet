@@ -67,7 +67,9 @@ pub fn Manuscript.type_tries(edit self, count: Int, edit rng: Rng) {
 
   claim @lesson == old @lesson
   claim @tries == old @tries + max(count, 0)
-    or (@tries < old @tries + count and @is_page_full() and @page_has_hit())
+    or (old @tries < @tries < old @tries + count
+      and @page.size == tries_per_page
+      and @page_has_hit())
 
   // Every try that's typed is counted.
   claim @tries == old @tries + Monkey.type_words.calls.size

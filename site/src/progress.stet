@@ -1,7 +1,7 @@
 // What's saved in the browser. It's only lists of words, and they go through the rules of a lesson
 // again when they're read, so a save that's been edited can't break those.
 import json { Json }
-import ./lesson { Lesson, better_reaches_too, compare_by_odds, is_made_from_its_words, lesson_size }
+import ./lesson { Lesson, better_reaches_too, compare_by_odds, first_allowed, is_made_from_its_words, lesson_size }
 import ./puzzle { Puzzle }
 
 pub data Notes { words: List<Text> = [], best_words: List<Text> = [] }
@@ -17,6 +17,12 @@ pub fn Progress.lesson(self, target: Str) -> Lesson {
 
 // The likeliest lesson of eight words so far. It's empty until one makes the target possible.
 pub fn Progress.best_lesson(self, target: Str) -> Lesson {
+  claim result.target == target
+  claim match @by_target.get(target) {
+    some(saved) => result.words == first_allowed(saved.best_words, target)
+    none => result.words.is_empty()
+  }
+
   notes = @by_target.get(target) else return Lesson(target)
   Lesson(target, notes.best_words)
 }

@@ -1,5 +1,6 @@
 import test_tabs { BrowserTab, becomes_true, css, open_tab, wait }
 import ./helpers { teach, text_of }
+import ./pairs { distinct }
 import ./proofreading { count_slips }
 
 with test_tabs
@@ -176,4 +177,13 @@ test "a monkey stops when a second tab changes its lesson, even to no words at a
   for each_tab in [tab, other] {
     expect tries(each_tab) == 0 and not each_tab.is_visible("Stop")
   }
+}
+
+test "the closest calls are the first five different ones, where all are as close" {
+  tab = open_tab("/?say=cat")
+  teach(tab, "BAT HAT MAT OAT RAT SAT")
+  tab.click("Type one page")
+  wait(3s)
+  different = distinct(tab.texts(css(".paper .near-miss")))
+  expect different.size == 6 and tab.texts(css(".closest .attempt")) == different[..5]
 }
