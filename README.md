@@ -18,32 +18,69 @@ It's written in Stet, whose pages are experimental, and it has been tried only i
 
 ## The rules, and how each is kept
 
+The proofs stop at the values that the page is given. Nothing is proved about what it draws, or
+about game.stet and typing.stet handing the right lesson to the rules. Unless it says otherwise
+below, a proof is about calls that return, and doesn't rule out a panic or an endless loop.
+
 **Each next-letter chance comes exactly from the pair counts, starts and ends included.**
-It's proved that a chance is the number of times that the pair was practiced, out of all the pairs
-that begin with the same key. It's also proved that the list which the monkey draws its next key
-from has just those counts, and that it never picks a pair that it hasn't practiced. That the draw
-is even, and that whole sentences turn up as often as their odds say, is only tested.
+- Proved: a chance is the number of times that the pair was practiced, out of all the pairs that
+  begin with the same key. The web's list has one arrow for each habit and each pair of the target,
+  and no other, each with the right chance and role. A harmless pair can't change the odds.
+- Only tested: how thick an arrow is, and where it runs.
+
+**The monkey types by those chances.**
+- Proved: each try is typed by the habits of the whole lesson, has as many words as the target, and
+  uses only practiced pairs. Each key is one draw from a list that has just the pair counts of the
+  key before, and no draw or try is thrown away. A monkey with a practice word always has a next
+  key, so typing a try never panics. It never scores a hit on a target that's called impossible.
+- Only tested: that the draws are even and independent, so that steps and whole sentences turn up as
+  often as their odds say, and that each run has a new seed. Only chance ends a word, so there's no
+  proof that a try ends.
+- Checked on every call: that the monkey isn't set typing with no words.
 
 **The odds are an exact fraction, and zero always names a missing pair.**
-It's proved that the odds equal the product of the chances along the target, and are above zero and
-at most one whenever every pair was practiced. Otherwise they name exactly the pairs that are
-missing. Reducing the fraction checks on every call that it divides exactly. That it ends in lowest
-terms is only tested, and so are the rounded figures, such as "about 1 in 5,444".
+- Proved: the odds equal the product of the chances along the target, and are above zero and at most
+  one whenever every pair was practiced. Otherwise they name exactly the pairs that are missing, each
+  once. Putting commas in a number loses or changes no digit.
+- Checked on every call: that reducing the fraction divides it exactly.
+- Only tested: that it ends in lowest terms, where the commas go, and the rounded figures, such as
+  "about 1 in 5,444".
 
 **A lesson has at most eight different words from the list, and none of the target's own.**
-That's proved of every lesson, including one that's read from a save, and it's proved that any other
-word is accepted while there's room. Splitting the target into its words is only tested.
+- Proved: that holds of every lesson, including one that's read from a save, and the target's words
+  are just the parts between its spaces. Any other word on the list is offered, and is accepted while
+  there's room. Adding or taking out a word leaves the rest as they were. A lesson that's made from
+  a list of words has the first eight different ones that are allowed.
+- Only tested: the order of the words on offer, and searching them.
 
 **Every target can be made possible within eight words.**
-This is checked whenever a puzzle is made, and it's proved that there's no puzzle without eight
-allowed words that teach all of its pairs. That the nine built-in targets pass the check is tested.
-The search for a new sentence's words isn't proved or exhaustive, so it may refuse a sentence that
-could be done, and the old coach's lesson may not be the best there is.
+- Checked whenever a puzzle is made, and it's proved that there's no puzzle without eight allowed
+  words that teach all of its pairs, and that any such eight make one. It's also proved that a
+  written sentence is either refused or gets a puzzle for its own tidied text, and that a pair is
+  called unteachable only if no allowed word has it.
+- Only tested: that the nine built-in targets pass the check, and tidying a sentence. The search for
+  a new sentence's words isn't proved or exhaustive, so it may refuse a sentence that could be done,
+  and the old coach's lesson may not be the best there is.
 
-It's also proved that a lesson earns a banana just when it has eight words and makes the target
-possible, and that the web's list of arrows has every habit and every pair of the target, and no
-other. The second and third bananas, the hints, near misses, saving, and all that the page draws are
-only tested. The page tests read back its figures and compare them with ones worked out by hand.
+**Bananas are earned against the coach's real odds, and are kept.**
+- Proved: a puzzle's par is its coach's odds. A lesson earns one banana just when it has eight words
+  and makes the target possible, two when it also has a tenth of the coach's chance, and three when
+  it has half. Recording a lesson keeps it exactly, leaves other targets alone, and replaces the best
+  one only with a better one, which never earns fewer bananas. A hint does just what it says: it
+  brings in one of the coach's words, and drops none of them.
+- Only tested: the browser's storage, the total of bananas, and that eight hints at most lead to a
+  lesson as good as the coach's.
+
+**The pages show the hits and near misses.**
+- Proved: a try is marked as a hit just when it's the target, and as a near miss just when the fewest
+  slips that explain it are within the limit. Each try adds to the tally by its mark. The page has
+  the latest tries in order, and the closest calls are all near misses.
+- Only tested: that those calls are the closest, which keys of a near miss are highlighted, stopping
+  and starting, and that the pages start over when the lesson changes.
+
+**What the page draws** is only tested. The page tests read back its figures and compare them with
+ones worked out by hand. model.tests also compares the steps, missing pairs, fraction, arrows and
+bananas with a plain model of the spec, for each built-in target and for some extreme ones.
 
 ## Choices where the brief is silent
 
