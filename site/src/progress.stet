@@ -1,7 +1,9 @@
 // What's saved in the browser. It's only lists of words, and they go through the rules of a lesson
 // again when they're read, so a save that's been edited can't break those.
 import json { Json }
-import ./lesson { Lesson, better_reaches_too, compare_by_odds, first_allowed, is_made_from_its_words, lesson_size }
+import ./lesson {
+  Lesson, better_reaches_too, compare_by_odds, first_allowed, is_made_from_its_words, lesson_size,
+}
 import ./puzzle { Puzzle }
 
 pub data Notes { words: List<Text> = [], best_words: List<Text> = [] }
