@@ -18,6 +18,12 @@ test "a sentence that the quick search can't solve gets the longer one" {
   expect puzzle_for("Merry Christmas").target() == "MERRY CHRISTMAS"
 }
 
+test "a sentence that only just fits in eight words is accepted" {
+  target = "SEE YOU LATER ALLIGATOR"
+  expect Puzzle.of(target, words_of("ALL DEER HOUSE LATE LIGHT MENU STORY YOGA")) is not none
+  expect puzzle_for("See you later, alligator!").target() == target
+}
+
 test "a pair that only the target's own word has can't be taught" {
   expect puzzle_for("Iraq") fails :unteachable(Pair { from: 'A', to: 'Q' })
   expect puzzle_for("ohm") fails :unteachable(Pair { from: 'O', to: 'H' })
