@@ -1,5 +1,5 @@
 // Turns a sentence that someone wrote into a puzzle, or says why it can't be one.
-import ./lesson { allowed_words }
+import ./lesson { Lesson, allowed_words }
 import ./pairs { Pair, pairs_in, pairs_of }
 import ./puzzle { Puzzle, built_in }
 import ./search { propose_words }
@@ -26,6 +26,11 @@ pub fn puzzle_for(written: Str) -> Puzzle fails Refusal {
   // A pair is only called unteachable if the target needs it, and no allowed word has it.
   claim if fails :unteachable(pair) {
     pairs_of(tidy(written)).has(pair) and not pairs_in(allowed_words(tidy(written))).has(pair)
+  }
+
+  // No sentence is refused for want of a lesson while there's one that teaches it.
+  claim if fails :no_lesson_found {
+    every lesson: Lesson { lesson.target != tidy(written) or not lesson.teaches_target() }
   }
 
   target = tidy(written)
