@@ -56,11 +56,11 @@ below, a proof is about calls that return, and doesn't rule out a panic or an en
 **Every target can be made possible within eight words.**
 - Checked whenever a puzzle is made, and it's proved that there's no puzzle without eight allowed
   words that teach all of its pairs, and that any such eight make one. It's also proved that a
-  written sentence is either refused or gets a puzzle for its own tidied text, and that a pair is
-  called unteachable only if no allowed word has it.
+  written sentence is either refused or gets a puzzle for its own tidied text, that a pair is called
+  unteachable only if no allowed word has it, and that "No eight words on the list can teach it" is
+  said only when that's true.
 - Only tested: that the nine built-in targets pass the check, and tidying a sentence. The search for
-  a new sentence's words isn't proved or exhaustive, so it may refuse a sentence that could be done,
-  and the old coach's lesson may not be the best there is.
+  good odds isn't proved or exhaustive, so the old coach's lesson may not be the best there is.
 
 **Bananas are earned against the coach's real odds, and are kept.**
 - Proved: a puzzle's par is its coach's odds. A lesson earns one banana just when it has eight words
@@ -102,7 +102,7 @@ It's all in site/src. The files in the first three rows have no vars or views.
 | For | Files |
 |-|-|
 | The rules | pairs, habits, fraction, odds, lesson, word_list, puzzle, monkey |
-| The game round them | search, targets, advice, progress, proofreading, manuscript |
+| The game round them | search, cover, targets, advice, progress, proofreading, manuscript |
 | What to show | route, shelves, meter, point, web_layout, wording, remarks |
 | The state | game, typing |
 | The views | app, target_keys, tray, word_bank, word_card, web, scoreboard, typing_room, paper, picker, help, drawings |

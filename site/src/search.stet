@@ -1,7 +1,7 @@
 // A search for a good lesson. It works in floats and nothing about it is proved, so it only
 // proposes words, and puzzle.stet decides whether they'll do.
 import random
-import ./lesson { allowed_words, lesson_size }
+import ./lesson { Lesson, allowed_words, lesson_size }
 import ./pairs { Key, pairs_of, space }
 
 const key_count = 27
@@ -107,15 +107,20 @@ fn climb(edit chosen: [Int], candidates: [Candidate], take tally: Tally) -> F64 
 }
 
 // The best eight words that this many rounds find. They're always the same for the same target.
-pub fn propose_words(target: Str, rounds: Int) -> List<Text> {
+// It sets out from `start`, made up to eight with the first words on the list.
+pub fn propose_words(target: Str, rounds: Int, start: [Text] = []) -> List<Text> {
   tally = Tally(target)
-  candidates = allowed_words(target).map(word => Candidate {
+  allowed = allowed_words(target)
+  candidates = allowed.map(word => Candidate {
     word,
     counters: counters_of(word).filter(counter => tally.uses[counter] > 0.0),
   })
 
   var rng = random.new(1)
-  var best = List.filled_by(lesson_size, index => index)
+  var best = Lesson(target, start + allowed).words.map(word => {
+    allowed.find(word) else panic("a lesson's words are allowed")
+  })
+
   var best_score = 0.0
   for _ in 0..rounds {
     var chosen = copy best

@@ -1,4 +1,5 @@
 // Turns a sentence that someone wrote into a puzzle, or says why it can't be one.
+import ./cover { enough_words }
 import ./lesson { Lesson, allowed_words }
 import ./pairs { Pair, pairs_in, pairs_of }
 import ./puzzle { Puzzle, built_in }
@@ -16,7 +17,7 @@ pub fn Refusal.message(self) -> Text {
     :not_letters => "The typewriter has only the letters A to Z and a space bar."
     :too_long => "That's too long. A target can have {longest_target} letters and spaces."
     :unteachable(pair) => "No practice word that's allowed can teach {pair_name(pair)}."
-    :no_lesson_found => "The old coach couldn't find eight words that teach it. Try a shorter one."
+    :no_lesson_found => "No eight words on the list can teach it. Try a shorter one."
   }
 }
 
@@ -30,7 +31,9 @@ pub fn puzzle_for(written: Str) -> Puzzle fails Refusal {
 
   // No sentence is refused for want of a lesson while there's one that teaches it.
   claim if fails :no_lesson_found {
-    every lesson: Lesson { lesson.target != tidy(written) or not lesson.teaches_target() }
+    every lesson: Lesson {
+      lesson.target != tidy(written) or not lesson.teaches_target()
+    }
   }
 
   target = tidy(written)
@@ -46,7 +49,12 @@ pub fn puzzle_for(written: Str) -> Puzzle fails Refusal {
     if Puzzle.of(target, propose_words(target, rounds)) is some(puzzle) { return puzzle }
   }
 
-  fail Refusal.no_lesson_found
+  // The search can overlook the few lessons that there are, so now it's given one to start from.
+  enough = enough_words(target) else fail Refusal.no_lesson_found
+  start = Lesson(target, enough + allowed_words(target)).words
+  Puzzle.of(target, propose_words(target, 100, start: start))
+    else Puzzle.of(target, start)
+    else panic("these words teach every pair")
 }
 
 // The sentence in capitals, with no punctuation and one space between its words.
