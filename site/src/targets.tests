@@ -2,6 +2,7 @@ import ./lesson { words_of }
 
 expect tidy("  Hello,   world! ") == "HELLO WORLD"
 expect tidy("don’t co-op") == "DONT CO OP"
+expect tidy("‘Wait…’ (no—go)") == "WAIT NO GO"
 expect tidy("a".repeat(24)) == "A".repeat(24)
 expect tidy("a".repeat(25)) fails :too_long
 expect tidy(" ?! ") fails :empty
