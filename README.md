@@ -91,7 +91,8 @@ bananas with a plain model of the spec, for each built-in target and for some ex
 - Only the target's exact words are forbidden, so THEM may be practiced for THE CAT SAT.
 - A near miss has at most one key wrong, extra or left out for every four of the target's, rounded
   up. On the rest of the page, a right word in the right place is bold.
-- A target of your own has up to 24 letters and spaces. Common punctuation is dropped.
+- A target of your own has up to 24 letters and spaces. Punctuation is dropped, but a sign that
+  stands for a word, such as &, is refused.
 - Each target's lesson and best lesson are saved in the browser. The monkey's pages aren't, and
   they start over when the lesson changes.
 

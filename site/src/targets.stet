@@ -1,4 +1,5 @@
 // Turns a sentence that someone wrote into a puzzle, or says why it can't be one.
+import unicode
 import ./cover { enough_words }
 import ./lesson { Lesson, allowed_words }
 import ./pairs { Pair, pairs_in, pairs_of }
@@ -65,8 +66,8 @@ fn tidy(written: Str) -> Text fails Refusal {
   for char in written.upper_ascii().chars {
     match char {
       'A'..='Z' => letters.push_char(char)
-      '\'' | '’' => continue
-      ' ' | '\t' | '.' | ',' | '!' | '?' | ';' | ':' | '-' | '"' | '“' | '”' => letters.push(' ')
+      '\'' | '‘' | '’' => continue
+      _ if separates_words(char) => letters.push(' ')
       else => fail Refusal.not_letters
     }
   }
@@ -75,4 +76,10 @@ fn tidy(written: Str) -> Text fails Refusal {
   if target.is_empty() { fail Refusal.empty }
   if target.size > longest_target { fail Refusal.too_long }
   target
+}
+
+fn separates_words(char: Char) -> Bool {
+  // Unicode calls these punctuation, but each stands for a word, which would be lost.
+  if char is '&' | '@' | '#' | '%' { return false }
+  unicode.category(char).label.starts_with("P") or unicode.trim("{char}").is_empty()
 }

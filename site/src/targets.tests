@@ -3,10 +3,12 @@ import ./lesson { words_of }
 expect tidy("  Hello,   world! ") == "HELLO WORLD"
 expect tidy("don’t co-op") == "DONT CO OP"
 expect tidy("‘Wait…’ (no—go)") == "WAIT NO GO"
+expect tidy("yes{each("/", "–", "[", "»", "¿", "\t", "\n", "\u{a0}")}no") == "YES NO"
 expect tidy("a".repeat(24)) == "A".repeat(24)
 expect tidy("a".repeat(25)) fails :too_long
 expect tidy(" ?! ") fails :empty
 expect tidy("café") fails :not_letters
+expect tidy("this {each("&", "@", "#", "%", "+", "$", "♥")} that") fails :not_letters
 expect tidy("route 66") fails :not_letters
 
 test "a new sentence gets a coach whose words are allowed" {
