@@ -69,6 +69,16 @@ test "a sentence of one's own is refused with a reason, or played and then liste
   expect text_of(tab, ".targets [aria-current] strong") == "HI MOM"
 }
 
+test "a sentence of one's own is kept even before it has a practice word" {
+  tab = open_tab("/")
+  tab.click("Targets")
+  tab.type("Or write your own", "Hi, Mom!")
+  tab.click("Coach it")
+  tab.visit("/")
+  tab.click("Targets")
+  expect tab.texts(css(".targets strong"))[9..] == ["HI MOM"]
+}
+
 test "a link to a sentence that can't be a target says so, and offers the first" {
   tab = open_tab("/?say=route+66")
   expect target_shown(tab) == "THECATSAT"

@@ -48,3 +48,14 @@ test "the game can be played when nothing can be saved" {
   teach(tab, "THAT CAP")
   expect lesson_shown(tab) == "THAT CAP"
 }
+
+test "a tab that slept through another's changes doesn't wipe them out" {
+  tab = open_tab("/")
+  teach(tab, "BAT")
+  newer = `{"by_target":{"THE CAT SAT":{"words":["BAT","CAKE","SAME"]}}}`
+  tab.hide()
+  tab.store(:local, "progress", newer, is_heard: false)
+  tab.show()
+  tab.click("Add THAT")
+  expect lesson_shown(tab).starts_with("BAT CAKE SAME")
+}
