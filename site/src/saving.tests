@@ -1,0 +1,74 @@
+// Whatever a player makes is still there on their next visit, unless they took it away themselves.
+import json
+import test_tabs { BrowserTab, css, open_tab }
+import ./helpers { lesson_shown }
+import ./lesson { Lesson, words_of }
+import ./progress { Progress }
+import ./puzzle { built_in }
+
+with test_tabs
+
+type Move = write_sentence | add_word | remove_word | take_hint | restore | clear | reload
+
+// Before a move, the tab may sleep through a change that another makes to its lesson.
+data Turn { oversleeps: Bool, move: Move }
+
+const sentences: List<Text> = ["HI MOM", "GO ON", "MY DOG", "OH NO"]
+const words_added_elsewhere: List<Text> = ["ZAP", "ZEST", "ZINC", "ZIP"]
+
+fn saved_in(tab: BrowserTab) -> Progress {
+  json.decode<Progress>(tab.stored(:local, "progress") else panic("the test saved a lesson"))
+}
+
+fn make_move(tab: BrowserTab, move: Move, sentence: Str) {
+  match move {
+    :write_sentence => {
+      tab.click("Targets")
+      tab.type("Or write your own", sentence)
+      tab.click("Coach it")
+    }
+    :add_word => tab.click("Add {tab.texts(css(".bank .word-card:not(.chosen) .letters"))[0]}")
+    :remove_word if lesson_shown(tab) != "" => tab.click(css(".tray li:first-child button"))
+    :take_hint => for _ in 0..2 {
+      if tab.count(css(".hint")) > 0 { tab.click(css(".hint")) }
+    }
+    :restore if tab.is_visible("Restore my best") => tab.click("Restore my best")
+    :clear if tab.is_enabled("Clear") => tab.click("Clear")
+    :reload => tab.reload()
+    else => {}
+  }
+}
+
+test "every sentence that's written is kept, and no word goes without having been seen" (
+  turns: [Turn; 4],
+) {
+  set_time_limit(120s)
+  var progress = Progress {}, playing = "THE CAT SAT", written = List<Text>()
+  progress.record(built_in()[0].coach)
+  progress.record(Lesson(playing, words_of("BAT DO")))
+  tab = open_tab("/")
+  tab.store(:local, "progress", json.encode(progress))
+
+  for at, turn in turns {
+    if turn.oversleeps {
+      progress = saved_in(tab)
+      progress.record(Lesson(playing, progress.lesson(playing).words + [words_added_elsewhere[at]]))
+      tab.store(:local, "progress", json.encode(progress), is_heard: false)
+    }
+
+    seen = words_of(lesson_shown(tab))
+    unseen = saved_in(tab).lesson(playing).words.filter(word => not seen.has(word))
+    make_move(tab, turn.move, sentences[at])
+    kept = saved_in(tab).lesson(playing).words
+    expect unseen.all(word => kept.has(word))
+
+    if turn.move == :write_sentence {
+      playing = sentences[at]
+      written.push(playing)
+    }
+  }
+
+  tab.visit("/")
+  tab.click("Targets")
+  expect tab.texts(css(".targets strong"))[built_in().size..] == written
+}
