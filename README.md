@@ -93,8 +93,9 @@ bananas with a plain model of the spec, for each built-in target and for some ex
   up. On the rest of the page, a right word in the right place is bold.
 - A target of your own has up to 24 letters and spaces. Punctuation is dropped, but a sign that
   stands for a word, such as &, is refused.
-- Each target's lesson and best lesson are saved in the browser. The monkey's pages aren't, and
-  they start over when the lesson changes.
+- The sentences that you write, and each target's lesson and best lesson, are saved in the browser.
+  The monkey's pages aren't, and they start over when the lesson changes.
+- A tab that has slept through a change to its lesson refuses one click, and shows the newer lesson.
 
 ## The code
 

@@ -73,4 +73,12 @@ pub fn clear() { set_lesson(Lesson(@target)) }
 
 pub fn restore_best() { set_lesson(copy @best_lesson) }
 
-pub fn set_lesson(changed: Lesson) { @saved.change(it => it.record(changed)) }
+// A tab that has been frozen may be showing an old lesson. Trying to change it brings it up to date.
+pub fn set_lesson(changed: Lesson) {
+  seen = copy @lesson
+  if not @saved.change(it => it.revise(seen, changed)) {
+    toasts.show("The lesson had been changed in another tab. Here it is as it stands.")
+  }
+}
+
+pub fn keep_target(sentence: Str) { @saved.change(it => it.keep_target(sentence)) }

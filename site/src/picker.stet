@@ -60,6 +60,7 @@ view OwnTarget(on.accept) {
       return
     }
 
+    game.keep_target(puzzle.target())
     router.push(address_of(puzzle.target()))
     on.accept()
   }

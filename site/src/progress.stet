@@ -51,6 +51,24 @@ pub fn Progress.record(edit self, lesson: Lesson) {
   if is_best { notes.best_words = lesson.words }
 }
 
+// Records a change to the lesson that the player saw. It returns false if that's out of date.
+pub fn Progress.revise(edit self, seen: Lesson, changed: Lesson) -> Bool {
+  claim if (old self).lesson(changed.target) returns was { result == (was == seen) }
+  claim if result and @lesson(changed.target) returns now { now == changed }
+  claim result or identical(self, old self)
+
+  if @lesson(changed.target) != seen { return false }
+  @record(changed)
+  true
+}
+
+pub fn Progress.keep_target(edit self, target: Str) {
+  claim @by_target.has(target)
+  claim every other, notes in old @by_target { @by_target.get(other) == notes }
+
+  if not @by_target.has(target) { @by_target[target] = Notes {} }
+}
+
 // Only a full lesson that makes the target possible can beat another.
 pub fn beats(lesson: Lesson, other: Lesson) -> Bool {
   claim result == (is_solution(lesson) and not (is_solution(other) and other.reaches(lesson, 1)))

@@ -57,5 +57,8 @@ test "a tab that slept through another's changes doesn't wipe them out" {
   tab.store(:local, "progress", newer, is_heard: false)
   tab.show()
   tab.click("Add THAT")
-  expect lesson_shown(tab).starts_with("BAT CAKE SAME")
+  expect lesson_shown(tab) == "BAT CAKE SAME"
+  expect tab.has_text(css(".toast"), "The lesson had been changed in another tab.")
+  tab.click("Add THAT")
+  expect lesson_shown(tab) == "BAT CAKE SAME THAT"
 }

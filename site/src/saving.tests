@@ -1,10 +1,12 @@
 // Whatever a player makes is still there on their next visit, unless they took it away themselves.
 import json
+import random
 import test_tabs { BrowserTab, css, open_tab }
 import ./helpers { lesson_shown }
 import ./lesson { Lesson, words_of }
 import ./progress { Progress }
 import ./puzzle { built_in }
+import ./word_list { all_words }
 
 with test_tabs
 
@@ -13,8 +15,7 @@ type Move = write_sentence | add_word | remove_word | take_hint | restore | clea
 // Before a move, the tab may sleep through a change that another makes to its lesson.
 data Turn { oversleeps: Bool, move: Move }
 
-const sentences: List<Text> = ["HI MOM", "GO ON", "MY DOG", "OH NO"]
-const words_added_elsewhere: List<Text> = ["ZAP", "ZEST", "ZINC", "ZIP"]
+const sentences: List<Text> = ["HI MOM", "GO ON"]
 
 fn saved_in(tab: BrowserTab) -> Progress {
   json.decode<Progress>(tab.stored(:local, "progress") else panic("the test saved a lesson"))
@@ -39,10 +40,15 @@ fn make_move(tab: BrowserTab, move: Move, sentence: Str) {
   }
 }
 
-test "every sentence that's written is kept, and no word goes without having been seen" (
-  turns: [Turn; 4],
-) {
+test "every sentence that's written is kept, and no word goes without having been seen" {
   set_time_limit(120s)
+  var turns = List<Turn>(), rng = random.new(each(0..6))
+  for move in Move.all {
+    for oversleeps in [false, true] { turns.push(Turn { oversleeps, move }) }
+  }
+
+  rng.shuffle(edit turns)
+
   var progress = Progress {}, playing = "THE CAT SAT", written = List<Text>()
   progress.record(built_in()[0].coach)
   progress.record(Lesson(playing, words_of("BAT DO")))
@@ -52,18 +58,19 @@ test "every sentence that's written is kept, and no word goes without having bee
   for at, turn in turns {
     if turn.oversleeps {
       progress = saved_in(tab)
-      progress.record(Lesson(playing, progress.lesson(playing).words + [words_added_elsewhere[at]]))
+      progress.record(Lesson(playing, [all_words[at]] + progress.lesson(playing).words))
       tab.store(:local, "progress", json.encode(progress), is_heard: false)
     }
 
     seen = words_of(lesson_shown(tab))
     unseen = saved_in(tab).lesson(playing).words.filter(word => not seen.has(word))
-    make_move(tab, turn.move, sentences[at])
+    sentence = sentences[written.size % sentences.size]
+    make_move(tab, turn.move, sentence)
     kept = saved_in(tab).lesson(playing).words
     expect unseen.all(word => kept.has(word))
 
     if turn.move == :write_sentence {
-      playing = sentences[at]
+      playing = sentence
       written.push(playing)
     }
   }
