@@ -169,6 +169,14 @@ test "a hint is put away when the lesson changes" {
   expect not tab.is_visible("Try THAT") and tab.is_visible("Ask the old coach")
 }
 
+test "an old hint doesn't come back unasked" {
+  tab = open_tab("/")
+  tab.click("Ask the old coach")
+  tab.click("Try THAT")
+  tab.click("Clear")
+  expect text_of(tab, ".hint") == "Ask the old coach"
+}
+
 test "the help's worked example is what the page works out" {
   tab = open_tab("/?say=cat")
   teach(tab, "CAP BAT")
@@ -193,6 +201,15 @@ test "a word that a search takes off the list is no longer forecast" {
   expect text_of(tab, ".forecast") == "With THAT: 6 pairs missing"
   tab.type("Search the word list", "qq")
   expect text_of(tab, ".forecast") == "Now: 10 pairs missing"
+}
+
+test "a word that's cleared from under the pointer is no longer forecast" {
+  tab = open_tab("/")
+  teach(tab, "ZOO")
+  tab.hover("Remove ZOO")
+  tab.press_in("Clear", "enter")
+  tab.hover(css("h1"))
+  expect text_of(tab, ".forecast") == "Now: 10 pairs missing" and tab.count(css(".trace")) == 0
 }
 
 test "hints can be asked for and taken from the keyboard alone" {
