@@ -219,6 +219,24 @@ test "hints can be asked for and taken from the keyboard alone" {
   expect text_of(tab, ".goal") == "You've matched the old coach!"
 }
 
+test "once the lesson has changed, or changed back, the page is as a new tab shows it" {
+  set_time_limit(120s)
+  tab = open_tab("/")
+  teach(tab, "THAT ZOO")
+  tab.click(each("Ask the old coach", "Type one page"))
+  tab.hover(each("Remove ZOO", "Add THEM"))
+  wait(200ms)
+
+  other = open_tab("/")
+  other.type("Search the word list", "zoo")
+  for change in ["Remove ZOO", "Add ZOO"] {
+    other.click(change)
+    tab.hover(css("h1"))
+    fresh = open_tab("/")
+    expect tab.screen() == fresh.screen() and tab.count(css("svg *")) == fresh.count(css("svg *"))
+  }
+}
+
 test "clicking about at random breaks nothing" {
   set_time_limit(120s)
   tab = open_tab("/")
