@@ -38,6 +38,13 @@ pub var considered: Text? = none
 
 pub fn consider(word: Text?) { @considered = word }
 
+// The word may have left the tray, and then it never hears the pointer leave.
+task stop_considering {
+  restart on @lesson
+
+  @considered = none
+}
+
 pub var filter = Filter.containing("")
 
 pub fn search(letters: Str) { set_filter(:containing(letters)) }
@@ -61,7 +68,6 @@ task start_afresh {
 
 // Adds the word to the lesson, or takes it out if it's there.
 pub fn toggle(word: Str) {
-  @considered = none
   if @lesson.toggled(word) is some(changed) {
     set_lesson(changed)
   } else {

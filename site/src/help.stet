@@ -2,7 +2,6 @@
 import widgets/dialog
 import ./advice { Advice, advise }
 import ./game
-import ./lesson { Lesson }
 
 pub view Help(on.close) {
   <dialog.Dialog class="help" aria-label="How it works" on.close={on.close()}>
@@ -35,14 +34,19 @@ pub view Help(on.close) {
 
 // A hint is for one lesson, and is put away when that changes.
 pub view Hint() {
-  var asked_about: Lesson? = none
+  var has_asked = false
 
-  live has_asked = @asked_about == game.lesson
   live hint = if @has_asked { advise(game.lesson, game.puzzle.coach) } else { none }
+
+  task put_away {
+    restart on game.lesson
+
+    @has_asked = false
+  }
 
   // One button both asks and takes the advice, so that it keeps the keyboard's focus.
   fn press() {
-    if @hint is some(given) { game.set_lesson(given.outcome) } else { @asked_about = game.lesson }
+    if @hint is some(given) { game.set_lesson(given.outcome) } else { @has_asked = true }
   }
 
   if @has_asked and @hint is none {
