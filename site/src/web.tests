@@ -31,6 +31,18 @@ test "a likelier step has a thicker arrow" {
   expect tab.attribute(first_shaft, "stroke-width") == "3.25"
 }
 
+fn width_shown(tab: BrowserTab, label: Str) -> F64 {
+  width = tab.attribute(css("[aria-label='{label}'] .shaft"), "stroke-width")
+  width?.to_float() else panic("an arrow has a width")
+}
+
+test "a harmless step that's certain is thicker than an unlikely one, and a missing one is thinner" {
+  tab = open_tab("/")
+  teach(tab, "THAT BE DO GO IF ME NO UP")
+  unlikely = width_shown(tab, "start→T: 1 in 8")
+  expect width_shown(tab, "H→E: never practiced") < unlikely < width_shown(tab, "B→E: 1 in 1")
+}
+
 test "a key shows its chances, likeliest first, until it's chosen again" {
   tab = open_tab("/")
   teach(tab, "THAT CAP SAME BAT")
