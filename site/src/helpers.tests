@@ -13,3 +13,8 @@ pub fn teach(tab: BrowserTab, words: Str) {
 pub fn text_of(tab: BrowserTab, selector: Str) -> Text { tab.texts(css(selector)).join(" | ") }
 
 pub fn lesson_shown(tab: BrowserTab) -> Text { tab.texts(css(".tray .letters")).join(" ") }
+
+pub fn width_shown(tab: BrowserTab, label: Str) -> F64 {
+  width = tab.attribute(css("[aria-label='{label}'] .shaft"), "stroke-width")
+  width?.to_float() else panic("an arrow has a width")
+}

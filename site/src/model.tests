@@ -3,7 +3,7 @@ import big { Nat }
 import json
 import random
 import test_tabs { BrowserTab, css, open_tab }
-import ./helpers { lesson_shown, teach, text_of }
+import ./helpers { lesson_shown, teach, text_of, width_shown }
 import ./progress { Notes, Progress }
 import ./puzzle { built_in }
 import ./targets { puzzle_for }
@@ -75,6 +75,7 @@ fn expect_arrows(tab: BrowserTab, target: Str, words: [Text]) {
   route = model_pairs([target])
   pairs = Set.of(model_pairs(words) + route)
   expect tab.count(css(".arrow")) == pairs.size
+  var drawn = List<(F64, F64)>()
   for pair in pairs {
     (times, out_of) = model_chance(pair, words)
     role = if route.has(pair) {
@@ -88,6 +89,14 @@ fn expect_arrows(tab: BrowserTab, target: Str, words: [Text]) {
     kind = if times == 0 { ".missing" } else { ":not(.missing)" }
     chance = if times == 0 { "never practiced" } else { "{times} in {out_of}" }
     expect tab.count(css(".arrow.{role}{kind}[aria-label='{model_name(pair)}: {chance}']")) == 1
+    drawn.push((F64(times) / F64(max(out_of, 1)), width_shown(tab, "{model_name(pair)}: {chance}")))
+  }
+
+  // A thicker arrow is a likelier step, whatever their roles.
+  for (chance, width) in drawn {
+    expect drawn.all(
+      ((other_chance, other_width)) => (width > other_width) == (chance > other_chance)
+    )
   }
 }
 

@@ -1,5 +1,5 @@
 import test_tabs { BrowserTab, css, open_tab }
-import ./helpers { teach, text_of }
+import ./helpers { teach, text_of, width_shown }
 import ./point { Point }
 
 with test_tabs
@@ -29,11 +29,6 @@ test "a likelier step has a thicker arrow" {
   expect tab.attribute(first_shaft, "stroke-width") == "5.5"
   teach(tab, "THAT")
   expect tab.attribute(first_shaft, "stroke-width") == "3.25"
-}
-
-fn width_shown(tab: BrowserTab, label: Str) -> F64 {
-  width = tab.attribute(css("[aria-label='{label}'] .shaft"), "stroke-width")
-  width?.to_float() else panic("an arrow has a width")
 }
 
 test "a harmless step that's certain is thicker than an unlikely one, and a missing one is thinner" {
