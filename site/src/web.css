@@ -10,12 +10,13 @@ header { display: flex; flex-wrap: wrap; align-items: baseline; justify-content:
 .legend li::before { content: ""; width: 14px; border-top: 3px solid var(--color) }
 .legend .missing::before { border-top-style: dotted }
 .legend .wrong_turn::before { border-top-width: 2px }
-.legend .harmless::before { border-top-width: 1px }
+.legend .harmless::before { opacity: 0.5 }
 
 svg { flex: 1; width: 100%; max-height: 36rem; overflow: visible }
 
 .arrow { transition: opacity 0.2s }
 .arrow.wrong_turn { opacity: 0.8 }
+.arrow.harmless { opacity: 0.35 }
 .arrow.dimmed { opacity: 0.12 }
 .shaft { fill: none; stroke: var(--color); transition: stroke-width 0.4s, stroke 0.4s }
 .point { fill: var(--color); transition: fill 0.4s }

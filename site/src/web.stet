@@ -57,8 +57,7 @@ fn path_of(curve: Curve) -> Text {
 }
 
 fn width_of(arrow: Arrow) -> F64 {
-  if arrow.is_missing() { return 1.6 }
-  if arrow.role == :harmless { return 1.0 }
+  if arrow.is_missing() { return 1.0 }
   1.0 + 4.5 * F64(arrow.chance.times) / F64(arrow.chance.out_of)
 }
 
