@@ -212,6 +212,13 @@ test "a word that's cleared from under the pointer is no longer forecast" {
   expect text_of(tab, ".forecast") == "Now: 10 pairs missing" and tab.count(css(".trace")) == 0
 }
 
+test "the keyboard can find out what the count of bananas is" {
+  tab = open_tab("/")
+  tab.press("tab")
+  wait(1s)
+  expect tab.is_visible("Bananas earned on the built-in targets")
+}
+
 test "hints can be asked for and taken from the keyboard alone" {
   tab = open_tab("/")
   tab.focus("Ask the old coach")
