@@ -219,6 +219,14 @@ test "the keyboard can find out what the count of bananas is" {
   expect tab.is_visible("Bananas earned on the built-in targets")
 }
 
+test "whatever has a tooltip can be reached with Tab" {
+  tab = open_tab("/")
+  teach(tab, each("SAD", "THAT CAP SAME THEM"))
+  tab.click(each("Targets", "How it works"))
+  expect tab.count(css("[data-tip]")) > 0
+  expect text_of(tab, "[data-tip]:not(button):not([href]):not([tabindex='0'])") == ""
+}
+
 test "hints can be asked for and taken from the keyboard alone" {
   tab = open_tab("/")
   tab.focus("Ask the old coach")
