@@ -52,7 +52,7 @@ view Masthead() {
       <h1>"Coaching the Typing Monkey"</h1>
       <p>"Choose eight practice words, so that it can type a sentence it has never seen."</p>
     </hgroup>
-    <span class="harvest" data-tip="Bananas earned on the built-in targets">
+    <span class="harvest" tabindex="0" data-tip="Bananas earned on the built-in targets">
       <Banana is_earned={true}/>
       "{@bananas} of {game.built_in_puzzles.size * 3}"
     </span>
