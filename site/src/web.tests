@@ -75,3 +75,9 @@ test "an arrow starts at its first key, and its point is at its second" {
   expect tail.distance_to(first_point(tab, "[aria-label='What follows A']", "transform")) < 20.0
   expect point.distance_to(first_point(tab, "[aria-label='What follows P']", "transform")) < 20.0
 }
+
+test "the legend doesn't push a small phone's page sideways" {
+  tab = open_tab("/")
+  tab.resize(320, 640)
+  expect not tab.overflows_horizontally(css("html"))
+}
