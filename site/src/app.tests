@@ -195,6 +195,18 @@ test "the page fits a phone, even with a long target and a page of typing" {
   expect tab.count(css(".alert")) == 0 and not tab.overflows_horizontally(css("html"))
 }
 
+test "every panel holds its contents at the narrow end of each layout" {
+  set_time_limit(120s)
+  tab = open_tab("/?say=the+quick+brown+fox")
+  teach(tab, "BRONZE")
+  for width in [320, 360, 720, 1180] {
+    tab.resize(width, 740)
+    for part in ["html", ".target-panel", ".words-panel", ".web-panel", ".odds-panel", ".room"] {
+      expect not tab.overflows_horizontally(css(part))
+    }
+  }
+}
+
 test "a word that a search takes off the list is no longer forecast" {
   tab = open_tab("/")
   tab.hover("Add THAT")
