@@ -5,7 +5,7 @@ header { display: flex; flex-wrap: wrap; align-items: baseline; justify-content:
 .harmless { --color: light-dark(#b3a68c, #7a6e59) }
 .missing { --color: var(--missing) }
 
-.legend { display: flex; gap: 12px; margin: 0; padding: 0; list-style: none; color: var(--faint); font-size: 0.78rem }
+.legend { display: flex; flex-wrap: wrap; gap: 0 12px; margin: 0; padding: 0; list-style: none; color: var(--faint); font-size: 0.78rem }
 .legend li { display: flex; align-items: center; gap: 4px; margin: 0; white-space: nowrap }
 .legend li::before { content: ""; width: 14px; border-top: 3px solid var(--color) }
 .legend .missing::before { border-top-style: dotted }
