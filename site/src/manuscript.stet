@@ -48,7 +48,11 @@ pub spec fn is_marked_right(attempt: Attempt, target: Str) -> Bool {
   }
 }
 
-pub fn Manuscript.new(lesson: Lesson) -> Manuscript { Manuscript { lesson } }
+pub fn Manuscript.new(lesson: Lesson) -> Manuscript {
+  claim result.lesson == lesson and result.tries == 0
+
+  Manuscript { lesson }
+}
 
 pub fn Manuscript.page_number(self) -> Int { max(1, @tries.ceil_div(tries_per_page)) }
 
@@ -71,7 +75,8 @@ pub fn Manuscript.type_tries(edit self, count: Int, edit rng: Rng) {
       and @page.size == tries_per_page
       and @page_has_hit())
 
-  // Every try that's typed is counted.
+  // Every try that's typed is counted, and goes on the page just as it was typed.
+  claim before Manuscript.record(_, text) { last Monkey.type_words returned text }
   claim @tries == old @tries + Monkey.type_words.calls.size
 
   // The monkey never types a target that the page calls impossible.

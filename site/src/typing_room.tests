@@ -52,6 +52,7 @@ test "the highlights and the tally agree with what's on the page" {
   tab.click("Type one page")
   wait(3s)
   expect tries(tab) == 160 and text_of(tab, ".page-number") == "Page 2"
+  expect tab.texts(css(".tally dd"))[1] == "{near.size + tab.count(css(".paper .near-miss"))}"
 
   // That's 160 tries at 9 in 49,000.
   expect tab.texts(css(".tally dd"))[3] == "0.03"
