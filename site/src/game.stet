@@ -79,7 +79,8 @@ pub fn clear() { set_lesson(Lesson(@target)) }
 
 pub fn restore_best() { set_lesson(copy @best_lesson) }
 
-// A tab that has been frozen may be showing an old lesson. Trying to change it brings it up to date.
+// A tab that has been frozen may be showing an old lesson. Trying to change it brings it up to
+// date.
 pub fn set_lesson(changed: Lesson) {
   seen = copy @lesson
   if not @saved.change(it => it.revise(seen, changed)) {

@@ -63,6 +63,7 @@ pub fn Monkey.type_words(self, word_count: Int, edit rng: Rng) -> Text {
   }
 
   claim Monkey.key_after.calls.size == result.size + 1
+  claim every at in 0..result.size { Monkey.key_after.calls[at].result == result[at] }
 
   var typed = "", pressed = space, finished = 0
   loop {
@@ -76,6 +77,7 @@ pub fn Monkey.type_words(self, word_count: Int, edit rng: Rng) -> Text {
     }
 
     invariant Monkey.key_after.calls.size == typed.size
+    invariant every at in 0..typed.size { Monkey.key_after.calls[at].result == typed[at] }
     invariant if Monkey.key_after never called {
       pressed == space
     } else {

@@ -31,7 +31,8 @@ pub fn Progress.best_lesson(self, target: Str) -> Lesson {
 
 pub fn Progress.bananas(self, puzzle: Puzzle) -> Int {
   // They're for the best lesson so far, whatever the player is trying now.
-  claim if @best_lesson(puzzle.coach.target) returns best and puzzle.bananas_for(best) returns earned {
+  claim if @best_lesson(puzzle.coach.target) returns best
+      and puzzle.bananas_for(best) returns earned {
     result == earned
   }
 
