@@ -16,6 +16,18 @@ It's written in Stet, whose pages are experimental, and it has been tried only i
     stet prove
     stet release        # writes the site to site/dist
 
+## Questions for the owner
+
+- Should the last target be easier? With the coach's lesson, TO BE OR NOT TO BE is about 1 in 73.6
+  million, so a hit takes at least twelve minutes on average. A sentence of your own can take years,
+  and the meter still calls the coach's odds "plausible".
+- Should the word list grow? A sentence that no eight words can teach is refused, and HAPPY BIRTHDAY
+  TO YOU is one.
+- Should Clear and "Restore my best" offer Undo? They discard the current lesson unless it's the
+  best. On the other hand, a sentence of your own can never be taken off the list.
+- Should the page say so when its save can't be read? It starts afresh, and the old text is kept in
+  the browser's storage as "progress.unread".
+
 ## The rules, and how each is kept
 
 The proofs stop at the values that the page is given. Nothing is proved about what it draws, or
@@ -26,7 +38,7 @@ below, a proof is about calls that return, and doesn't rule out a panic or an en
 - Proved: a chance is the number of times that the pair was practiced, out of all the pairs that
   begin with the same key. The web's list has one arrow for each habit and each pair of the target,
   and no other, each with the right chance and role. A harmless pair can't change the odds.
-- Only tested: how thick an arrow is, and where it runs.
+- Only tested: that a thicker arrow is a likelier step, and where it runs.
 
 **The monkey types by those chances.**
 - Proved: each try is typed by the habits of the whole lesson, has as many words as the target, and
@@ -59,6 +71,7 @@ below, a proof is about calls that return, and doesn't rule out a panic or an en
   written sentence is either refused or gets a puzzle for its own tidied text, that a pair is called
   unteachable only if no allowed word has it, and that "No eight words on the list can teach it" is
   said only when that's true.
+- Checked on every call: that the words which the exhaustive search finds do make a puzzle.
 - Only tested: that the nine built-in targets pass the check, and tidying a sentence. The search for
   good odds isn't proved or exhaustive, so the old coach's lesson may not be the best there is.
 
@@ -66,10 +79,12 @@ below, a proof is about calls that return, and doesn't rule out a panic or an en
 - Proved: a puzzle's par is its coach's odds. A lesson earns one banana just when it has eight words
   and makes the target possible, two when it also has a tenth of the coach's chance, and three when
   it has half. Recording a lesson keeps it exactly, leaves other targets alone, and replaces the best
-  one only with a better one, which never earns fewer bananas. A hint does just what it says: it
-  brings in one of the coach's words, and drops none of them.
-- Only tested: the browser's storage, the total of bananas, and that eight hints at most lead to a
-  lesson as good as the coach's.
+  one only with a better one, which never earns fewer bananas. A target's bananas are those of its
+  best lesson. A change is refused just when the saved lesson isn't the one that it was made from. A
+  hint does just what it says: it brings in one of the coach's words, and drops none of them.
+- Only tested: the browser's storage, that every control saves by those rules, the total of bananas,
+  and that eight hints at most lead to a lesson as good as the coach's. A browser that's killed can
+  lose its last minute of saves, and of two tabs that save in the same instant, one may lose.
 
 **The pages show the hits and near misses.**
 - Proved: a try is marked as a hit just when it's the target, and as a near miss just when the fewest
