@@ -19,6 +19,8 @@ pub fn enough_words(target: Str) -> List<Text>? {
 
   // There's least to try if the rarest pairs and the largest shares come first.
   missing = needed.sorted_by(pair => shares.count(share => share.has(pair)))
+
+  // Any lesson that taught the target would give a cover.
   prove every lesson: Lesson {
     if lesson.target == target and lesson.teaches_target() {
       is_cover(lesson.words.map(word => share_of(word, needed)), missing, shares, lesson_size)
@@ -78,10 +80,12 @@ fn find_cover(missing: [Pair], shares: [Share], room: Size) -> List<Share>? {
 
   var dead_ends = List<List<Pair>>()
   for at, share in shares {
+    // A dead end is some of the missing pairs, which don't fit in the room that one share leaves.
     invariant every pairs in dead_ends {
       is_hopeless(pairs, shares, room - 1) and every pair in pairs { missing.has(pair) }
     }
 
+    // So far, each way to teach the first pair has led to one.
     invariant every tried in shares[..at] {
       not tried.has(first) or leaves_one_of(dead_ends, tried)
     }
