@@ -16,17 +16,16 @@ It's written in Stet, whose pages are experimental, and it has been tried only i
     stet prove
     stet release        # writes the site to site/dist
 
-## Questions for the owner
+## Limits
 
-- Should the last target be easier? With the coach's lesson, TO BE OR NOT TO BE is about 1 in 73.6
-  million, so a hit takes at least twelve minutes on average. A sentence of your own can take years,
-  and the meter still calls the coach's odds "plausible".
-- Should the word list grow? A sentence that no eight words can teach is refused, and HAPPY BIRTHDAY
-  TO YOU is one.
-- Should Clear and "Restore my best" offer Undo? They discard the current lesson unless it's the
-  best. On the other hand, a sentence of your own can never be taken off the list.
-- Should the page say so when its save can't be read? It starts afresh, and the old text is kept in
-  the browser's storage as "progress.unread".
+- The last target is hard. With the coach's lesson, TO BE OR NOT TO BE is about 1 in 73.6 million,
+  so a hit takes over twelve minutes on average. A sentence of your own can take years, and none is
+  refused for its odds.
+- The word list is fixed, and a sentence that no eight of its words can teach is refused. HAPPY
+  BIRTHDAY TO YOU is one.
+- Clear and "Restore my best" have no Undo. They discard the current lesson unless it's the best.
+- A browser that's killed can lose its last minute of saves, and of two tabs that save in the same
+  instant, one may lose.
 
 ## The rules, and how each is kept
 
@@ -83,8 +82,7 @@ below, a proof is about calls that return, and doesn't rule out a panic or an en
   best lesson. A change is refused just when the saved lesson isn't the one that it was made from. A
   hint does just what it says: it brings in one of the coach's words, and drops none of them.
 - Only tested: the browser's storage, that every control saves by those rules, the total of bananas,
-  and that eight hints at most lead to a lesson as good as the coach's. A browser that's killed can
-  lose its last minute of saves, and of two tabs that save in the same instant, one may lose.
+  and that eight hints at most lead to a lesson as good as the coach's.
 
 **The pages show the hits and near misses.**
 - Proved: a try is marked as a hit just when it's the target, and as a near miss just when the fewest
@@ -111,6 +109,13 @@ bananas with a plain model of the spec, for each built-in target and for some ex
 - The sentences that you write, and each target's lesson and best lesson, are saved in the browser.
   The monkey's pages aren't, and they start over when the lesson changes.
 - A tab that has slept through a change to its lesson refuses one click, and shows the newer lesson.
+- The average number of tries comes with the wait at 100,000 tries a second, in the largest of
+  minutes, hours, days and years (of 365 days) of which there's at least one. The meter ends at "a
+  long shot" in place of "plausible" if the wait with the coach's lesson is an hour or more.
+- While the save can't be read, the page says so at the top, and starts afresh. When new progress is
+  saved the notice goes, and the old text is set aside in the browser's storage as "progress.unread".
+- A sentence of your own can be removed from Targets, which forgets it and both of its lessons. The
+  page asks first if either has a word, and moves to THE CAT SAT if that sentence was being played.
 
 ## The code
 
