@@ -188,3 +188,14 @@ test "the closest calls are the first five different ones, where all are as clos
   different = distinct(tab.texts(css(".paper .near-miss")))
   expect different.size == 6 and tab.texts(css(".closest .attempt")) == different[..5]
 }
+
+test "a wait of years is called that, and its target a long shot" {
+  set_time_limit(120s)
+  tab = open_tab("/?say=See+you+later,+alligator")
+  expect text_of(tab, ".ends span") == "impossible | a long shot"
+  teach(tab, "AERIAL LLAMA GATE STORY SEED LIGHT YOUR MENU")
+  expect text_of(tab, ".fraction > span") == "1 | / | 10,616,832,000,000"
+  expect text_of(tab, ".outlook")
+    == "On average, it takes 10.6 trillion tries. That's 3.4 years at 100,000 tries a second."
+  expect tab.count(css(".meter .earned")) == 3 and tab.is_enabled("Type until it's right")
+}
