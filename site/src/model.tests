@@ -46,6 +46,55 @@ fn model_bananas(target: Str, words: [Text], coach_words: [Text]) -> Int {
   })
 }
 
+fn multiply(number: Nat, factor: u64) -> Nat { number.mul(Nat.from_u64(factor)) }
+
+fn nearest_whole(top: Nat, bottom: Nat) -> Int? {
+  division = try multiply(top, 2).add(bottom).div_rem(multiply(bottom, 2))
+  division.quotient.to_integer().to_int()
+}
+
+// A figure has a decimal place while it's below 100, and a name from a million up.
+fn model_figure(top: Nat, bottom: Nat) -> Text {
+  var name = "", scale = copy bottom, limit = 1_000_000
+  for prefix in ["m", "b", "tr", "quadr", "quint", "sext", "sept", "oct", "non", "dec"] {
+    if nearest_whole(top, scale) is some(whole) and whole < limit { break }
+    (name, scale, limit) = (" {prefix}illion", multiply(scale, u64(limit)), 1000)
+  }
+
+  tenths = nearest_whole(multiply(top, 10), scale) else panic("the figure is small")
+  if tenths < 1000 and tenths % 10 > 0 { return "{tenths / 10}.{tenths % 10}{name}" }
+  whole = nearest_whole(top, scale) else panic("the figure is small")
+  "{whole.with_commas()}{name}"
+}
+
+fn model_wait(top: Nat, bottom: Nat) -> Text {
+  var wait = "under a minute", unit = multiply(top, 100_000)
+  for (name, factor) in [("minute", 60), ("hour", 60), ("day", 24), ("year", 365)] {
+    unit = multiply(unit, u64(factor))
+    if bottom.compare(unit) < 0 { break }
+    figure = model_figure(bottom, unit)
+    wait = if figure == "1" { "1 {name}" } else { "{figure} {name}s" }
+  }
+
+  wait
+}
+
+fn expect_wait(tab: BrowserTab, target: Str, words: [Text], coach_words: [Text]) {
+  (coach_top, coach_bottom) = model_odds(target, coach_words)
+  is_long_shot = coach_bottom.compare(multiply(coach_top, 100_000 * 60 * 60)) >= 0
+  expect tab.texts(css(".ends span"))
+    == ["impossible", if is_long_shot { "a long shot" } else { "plausible" }]
+
+  (top, bottom) = model_odds(target, words)
+  if top.is_zero() {
+    expect not tab.screen().contains("tries a second")
+  } else {
+    expect text_of(tab, ".outlook")
+      == "On average, it takes {model_figure(bottom, top)} tries. "
+        + "That's {model_wait(top, bottom)} at 100,000 tries a second."
+  }
+}
+
 fn expect_steps(tab: BrowserTab, target: Str, words: [Text]) {
   expect tab.texts(css(".key")).join("") == target.replace(" ", "")
   expect tab.texts(css(".step")) == model_pairs([target]).map(pair => {
@@ -106,6 +155,7 @@ fn expect_page(tab: BrowserTab, target: Str, words: [Text], coach_words: [Text])
   expect tab.count(css(".tray .marks i")) == model_pairs(words).size
   expect_steps(tab, target, words)
   expect_odds(tab, target, words)
+  expect_wait(tab, target, words, coach_words)
   expect_arrows(tab, target, words)
   expect tab.count(css(".meter .earned")) == model_bananas(target, words, coach_words)
 }
@@ -171,4 +221,14 @@ test "the page agrees with the model when any one of the coach's words is swappe
 
     expect_page(tab, coach.target, words, coach.words)
   }
+}
+
+// Each O makes the wait nine times as long, so these run from seconds to billions of years.
+test "the wait agrees with the model in every unit" {
+  set_time_limit(120s)
+  target = "O".repeat(each(6, 7, 8, 9, 11, 13, 14, 20, 24))
+  words: List<Text> = ["OX", "ZOO", "ON", "OF", "OR", "OLD", "OWL", "OAK"]
+  tab = open_tab("/?say={target}")
+  teach(tab, words.join(" "))
+  expect_wait(tab, target, words, puzzle_for(target).coach.words)
 }
