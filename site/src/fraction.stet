@@ -18,6 +18,13 @@ pub fn Fraction.times(self, other: Fraction) -> Fraction {
   Fraction { top: @top.mul(other.top), bottom: @bottom.mul(other.bottom) }
 }
 
+pub fn Fraction.inverse(self) -> Fraction {
+  require not @is_zero()
+  claim result.top.value() == @bottom.value() and result.bottom.value() == @top.value()
+
+  Fraction { top: @bottom, bottom: @top }
+}
+
 pub fn Fraction.is_zero(self) -> Bool { @top.is_zero() }
 
 pub fn Fraction.is_less_than(self, other: Fraction) -> Bool {
@@ -44,7 +51,7 @@ fn divide_exactly(number: Nat, divisor: Nat) -> Nat {
 
 // The nearest float, for drawing and for rough figures.
 pub fn Fraction.to_float(self) -> F64 {
-  @top.to_integer().divide_to_float(@bottom.to_integer()) else panic("odds are at most 1")
+  @top.to_integer().divide_to_float(@bottom.to_integer()) else panic("odds and waits fit a float")
 }
 
 // If a/b is p/q and c/d is r/s, then a/b is at least c/d just when p/q is at least r/s.

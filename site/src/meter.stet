@@ -1,4 +1,4 @@
-// Places odds along the meter that runs from impossible to plausible, as a percentage of its
+// Places odds along the meter that runs from impossible to the coach's, as a percentage of its
 // length.
 import ./fraction { Fraction }
 import ./odds { Odds }

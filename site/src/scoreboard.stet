@@ -7,6 +7,7 @@ import ./meter { filled_length, mark_for, possible_mark }
 import ./pairs { Pair }
 import ./remarks { monkey_says, mood_of, next_goal, untrained_odds }
 import ./typing
+import ./waiting { is_long_shot }
 import ./wording { one_in, pair_name, with_commas }
 
 pub view Scoreboard() {
@@ -81,6 +82,11 @@ view Meter() {
     for i, mark in @marks key i {
       <span class="mark" style.left="{mark.round_to(1)}%"><Banana is_earned={i < @bananas}/></span>
     }
-    <div class="ends"><span>"impossible"</span><span>"plausible"</span></div>
+    <div class="ends">
+      <span>"impossible"</span>
+      <span>
+        if is_long_shot(game.puzzle) { "a long shot" } else { "plausible" }
+      </span>
+    </div>
   </div>
 }

@@ -49,7 +49,9 @@ test "a denominator too long for a machine integer is shown in full" {
   // ␣O is 7/8, and the 23 OOs and O␣ are each 1/9.
   expect text_of(tab, ".fraction > span") == "7 | / | 638,131,544,614,980,078,906,888"
   expect text_of(tab, ".headline") == "about 1 in 91.2 sextillion"
-  expect text_of(tab, ".outlook") == "On average, it takes 91.2 sextillion tries."
+  expect text_of(tab, ".outlook")
+    == "On average, it takes 91.2 sextillion tries. "
+      + "That's 28.9 billion years at 100,000 tries a second."
 }
 
 test "a numerator too long for a machine integer is shown in full" {

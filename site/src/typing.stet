@@ -2,13 +2,14 @@
 import random
 import ./game
 import ./manuscript { Manuscript, tries_per_page }
+import ./waiting { tries_per_second }
 
 pub type Goal = one_page | a_hit
 
 const tick = 50ms
 
 // On the way to a hit the monkey starts slowly enough to watch, and speeds up to this.
-const most_tries_per_tick = 5000.0
+const most_tries_per_tick = F64(tries_per_second * tick.ms() / 1000)
 const speed_up = 1.06
 
 var latest = Manuscript(game.lesson)

@@ -6,7 +6,8 @@ import ./paper { Paper, Typed }
 import ./proofreading { slips_allowed }
 import ./remarks { Mood }
 import ./typing
-import ./wording { rough_number }
+import ./waiting { tries_per_second }
+import ./wording { rough_number, rough_wait }
 
 pub view TypingRoom() {
   <section id="typing-room" class="room">
@@ -57,7 +58,8 @@ fn outlook() -> Text {
     return "It typed {game.target} on try {number.with_commas()}, without ever having seen it!"
   }
 
-  "On average, it takes {rough_number(1.0 / odds.to_float())} tries."
+  "On average, it takes {rough_number(1.0 / odds.to_float())} tries. "
+    + "That's {rough_wait(odds)} at {tries_per_second.with_commas()} tries a second."
 }
 
 view Tally(manuscript: Manuscript) {

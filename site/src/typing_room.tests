@@ -47,7 +47,8 @@ test "the highlights and the tally agree with what's on the page" {
     == closest.map(text => "try {(typed.find(text) else -1) + 1}")
   expect tab.texts(css(".paper b"))
     == typed.filter(text => not near.has(text)).flat_map(words_in_place)
-  expect text_of(tab, ".outlook") == "On average, it takes 5,444 tries."
+  expect text_of(tab, ".outlook")
+    == "On average, it takes 5,444 tries. That's under a minute at 100,000 tries a second."
 
   tab.click("Type one page")
   wait(3s)
@@ -198,4 +199,33 @@ test "a wait of years is called that, and its target a long shot" {
   expect text_of(tab, ".outlook")
     == "On average, it takes 10.6 trillion tries. That's 3.4 years at 100,000 tries a second."
   expect tab.count(css(".meter .earned")) == 3 and tab.is_enabled("Type until it's right")
+}
+
+test "a wait of minutes is plausible" {
+  tab = open_tab("/?say=to+be+or+not+to+be")
+  teach(tab, "BEE BELT NO NOR OLIVE PHOTO TOE TOO")
+  expect text_of(tab, ".fraction > span") == "729 | / | 53,687,091,200"
+  expect text_of(tab, ".outlook")
+    == "On average, it takes 73.6 million tries. That's 12.3 minutes at 100,000 tries a second."
+  expect text_of(tab, ".ends span") == "impossible | plausible"
+}
+
+test "a wait of hours is a long shot" {
+  set_time_limit(120s)
+  tab = open_tab("/?say=I+think+therefore+I+am")
+  teach(tab, "ARE CHEFS INFORM INK JAM TAXI THIN WERE")
+  expect text_of(tab, ".fraction > span") == "1 | / | 905,969,664"
+  expect text_of(tab, ".outlook")
+    == "On average, it takes 906 million tries. That's 2.5 hours at 100,000 tries a second."
+  expect text_of(tab, ".ends span") == "impossible | a long shot"
+}
+
+test "a wait of 32 seconds is under a minute, and goes with its lesson" {
+  tab = open_tab("/?say=monkey+see+monkey+do")
+  teach(tab, "BEE DONKEY KEY MONEY MONK MOUSE SEA SO")
+  expect text_of(tab, ".fraction > span") == "3 | / | 9,604,000"
+  expect text_of(tab, ".outlook")
+    == "On average, it takes 3.2 million tries. That's under a minute at 100,000 tries a second."
+  tab.click("Clear")
+  expect text_of(tab, ".outlook") == "The monkey needs a practice word before it can type."
 }

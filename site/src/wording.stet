@@ -1,9 +1,10 @@
-// Puts keys, pairs and odds into words.
+// Puts keys, pairs, odds and waits into words.
 import big { Nat }
 import ./fraction { Fraction }
 import ./habits { Chance }
 import ./odds { Odds }
 import ./pairs { Key, Pair, space }
+import ./waiting { average_wait }
 
 pub fn from_name(key: Key) -> Text {
   if key == space { "start" } else { "{Char(key)}" }
@@ -74,4 +75,11 @@ pub fn odds_summary(odds: Odds) -> Text {
     :impossible(missing) => "{missing.size.with_noun("pair", "pairs")} missing"
     :possible(fraction) => one_in(fraction)
   }
+}
+
+// The average wait for a hit, such as "12.3 minutes".
+pub fn rough_wait(odds: Fraction) -> Text {
+  :lasting(count, unit) = average_wait(odds) else return "under a minute"
+  number = rough_number(count.to_float())
+  "{number} {unit.name}{if number == "1" { "" } else { "s" }}"
 }

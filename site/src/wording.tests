@@ -31,3 +31,25 @@ test "each thousandfold has its own name" {
     == "2 million, 2 billion, 2 trillion, 2 quadrillion, 2 quintillion, "
       + "2 sextillion, 2 septillion, 2 octillion, 2 nonillion, 2 decillion"
 }
+
+test "a wait takes the next unit just when there's one of it" {
+  for (tries, just_short, exactly) in [
+    (6_000_000, "under a minute", "1 minute"),
+    (360_000_000, "60 minutes", "1 hour"),
+    (8_640_000_000, "24 hours", "1 day"),
+    (3_153_600_000_000, "365 days", "1 year"),
+  ] {
+    expect rough_wait(Fraction(1, tries)) == exactly
+
+    // These odds are better by too little for a float to tell.
+    expect rough_wait(Fraction(1, tries).times(Fraction(1 << 56, (1 << 56) - 1))) == just_short
+  }
+}
+
+test "a wait's unit is singular only after a plain 1" {
+  expect rough_wait(Fraction(1, 6_200_000)) == "1 minute"
+  expect rough_wait(Fraction(1, 6_600_000)) == "1.1 minutes"
+  expect rough_wait(Fraction(1, 126_000_000)) == "21 minutes"
+  expect rough_wait(Fraction(1, 3_153_600_000_000).times(Fraction(1, 1_000_000)))
+    == "1 million years"
+}
