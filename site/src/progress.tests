@@ -1,4 +1,4 @@
-import test_tabs { css, open_tab }
+import test_tabs { css, open_tab, role }
 import ./helpers { lesson_shown, teach, text_of }
 
 with test_tabs
@@ -61,4 +61,21 @@ test "a tab that slept through another's changes doesn't wipe them out" {
   expect tab.has_text(css(".toast"), "The lesson had been changed in another tab.")
   tab.click("Add THAT")
   expect lesson_shown(tab) == "BAT CAKE SAME THAT"
+}
+
+test "a save that can't be read gets a notice, until new progress is saved" {
+  notice = "Your saved lessons couldn't be read, so this is a fresh start."
+  tab = open_tab("/")
+  expect tab.count(role(:alert)) == 0
+  tab.store(:local, "progress", "broken")
+  for _ in 0..2 {
+    tab.reload()
+    expect tab.texts(role(:alert)) == [notice] and text_of(tab, ".harvest") == "0 of 27"
+  }
+
+  teach(tab, "BAT")
+  expect tab.count(role(:alert)) == 0
+  tab.reload()
+  expect tab.count(role(:alert)) == 0 and lesson_shown(tab) == "BAT"
+  expect tab.stored(:local, "progress.unread") == "broken"
 }
