@@ -1,8 +1,8 @@
 // Whatever a player makes is still there on their next visit, unless they took it away themselves.
 import json
 import random
-import test_tabs { BrowserTab, css, open_tab }
-import ./helpers { lesson_shown }
+import test_tabs { BrowserTab, css, open_tab, role }
+import ./helpers { lesson_shown, text_of }
 import ./lesson { Lesson, words_of }
 import ./progress { Progress }
 import ./puzzle { built_in }
@@ -78,4 +78,40 @@ test "every sentence that's written is kept, and no word goes without having bee
   tab.visit("/")
   tab.click("Targets")
   expect tab.texts(css(".targets strong"))[built_in().size..] == written
+}
+
+fn says_save_is_unreadable(tab: BrowserTab) -> Bool {
+  tab.texts(role(:alert)).has("Your saved lessons couldn't be read, so this is a fresh start.")
+}
+
+test "wherever a save is cut short, the page either has its bananas or says that it's lost" {
+  set_time_limit(120s)
+  var progress = Progress {}
+  progress.record(built_in()[0].coach)
+  whole = json.encode(progress)
+  tab = open_tab("/")
+  for lost in 0..=whole.size by 7 {
+    tab.store(:local, "progress", whole[..whole.size - lost])
+    tab.reload()
+    expect text_of(tab, ".harvest") == if lost == 0 { "3 of 27" } else { "0 of 27" }
+    expect says_save_is_unreadable(tab) == (lost > 0)
+  }
+}
+
+test "whatever the player does, the notice stays just as long as the unreadable text does" {
+  set_time_limit(120s)
+  damaged = each("", "null", `{"by_target":{"THE CAT SAT":{"words":[1]}}}`)
+  for move in Move.all {
+    for is_full in [false, true] {
+      tab = open_tab("/", browser: "{move.name} {is_full}")
+      tab.store(:local, "progress", damaged)
+      tab.reload()
+      tab.set_storage_full(is_full)
+      make_move(tab, move, "GO ON")
+      is_replaced = not is_full and move is :write_sentence | :add_word | :take_hint
+      expect says_save_is_unreadable(tab) == not is_replaced
+      expect tab.stored(:local, if is_replaced { "progress.unread" } else { "progress" }) == damaged
+      tab.close()
+    }
+  }
 }
