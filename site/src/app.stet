@@ -15,6 +15,11 @@ import ./word_bank { WordBank }
 view Page() {
   <Masthead/>
   <main>
+    if game.is_save_unreadable {
+      <p class="alert warning" role="alert">
+        "Your saved lessons couldn't be read, so this is a fresh start."
+      </p>
+    }
     if game.link_refusal is some(refusal) {
       <p class="alert warning" role="alert">
         "This link's sentence can't be played. {refusal.message()}"

@@ -27,6 +27,7 @@ pub live route = pairs_of(@target)
 
 live saved = storage.slot("progress", Progress {})
 pub live progress = @saved.value
+pub live is_save_unreadable = @saved.is_unreadable
 pub live best_lesson = @progress.best_lesson(@target)
 
 pub live lesson = @progress.lesson(@target)
