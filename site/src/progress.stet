@@ -75,6 +75,44 @@ pub fn Progress.keep_target(edit self, target: Str) {
   if not @by_target.has(target) { @by_target[target] = Notes {} }
 }
 
+pub fn Progress.forget(edit self, target: Str) {
+  claim not @by_target.has(target)
+  claim @lesson(target).words.is_empty() and @best_lesson(target).words.is_empty()
+
+  // Every other target keeps both of its lessons, and its place in the list.
+  claim every other: Text {
+    other == target or @by_target.get(other) == (old @by_target).get(other)
+  }
+
+  claim @by_target.keys() == (old @by_target).keys().filter(other => other != target)
+
+  // No other puzzle loses a banana.
+  claim every puzzle: Puzzle {
+    if (old self).bananas(puzzle) returns had and @bananas(puzzle) returns has {
+      has == had or puzzle.coach.target == target
+    }
+  }
+
+  @by_target.retain((other, _) => other != target)
+}
+
+// Returns false, and forgets nothing, if either of the target's lessons has a word.
+pub fn Progress.forget_if_untaught(edit self, target: Str) -> Bool {
+  claim if (old self).lesson(target) returns lesson
+      and (old self).best_lesson(target) returns best {
+    result == (lesson.words.size + best.words.size == 0)
+  }
+
+  claim if result { not @by_target.has(target) } else { identical(self, old self) }
+  claim every other: Text {
+    other == target or @by_target.get(other) == (old @by_target).get(other)
+  }
+
+  is_untaught = @lesson(target).words.is_empty() and @best_lesson(target).words.is_empty()
+  if is_untaught { @forget(target) }
+  is_untaught
+}
+
 // Only a full lesson that makes the target possible can beat another.
 pub fn beats(lesson: Lesson, other: Lesson) -> Bool {
   claim result == (is_solution(lesson) and not (is_solution(other) and other.reaches(lesson, 1)))
