@@ -26,6 +26,9 @@ html, body { background: var(--page); color: var(--ink) }
 h2 { margin: 0; font: 700 1.15rem/1.3 var(--font-heading) }
 h2 small { margin-left: 0.3em; color: var(--faint); font: 400 0.85rem var(--font-sans) }
 
+.confirm { background: var(--panel) }
+.confirm h2 { margin-bottom: 14px; overflow-wrap: anywhere }
+
 .panel {
   display: flex;
   flex-direction: column;

@@ -1,4 +1,5 @@
 import icons { Icon }
+import widgets/dialog
 import widgets/toasts
 import widgets/tooltips
 import ./game
@@ -11,6 +12,9 @@ import ./tray { Tray }
 import ./typing_room { TypingRoom }
 import ./web { Web }
 import ./word_bank { WordBank }
+
+// A sentence that has words is only forgotten once the player has agreed.
+claim before game.forget(_) { dialog.confirm returned true }
 
 view Page() {
   <Masthead/>
@@ -42,6 +46,7 @@ view Page() {
     </div>
     <TypingRoom/>
   </main>
+  <dialog.ConfirmDialog/>
   <toasts.ToastList/>
   <tooltips.Tooltips/>
 }

@@ -90,3 +90,10 @@ pub fn set_lesson(changed: Lesson) {
 }
 
 pub fn keep_target(sentence: Str) { @saved.change(it => it.keep_target(sentence)) }
+
+pub fn forget(sentence: Str) { @saved.change(it => it.forget(sentence)) }
+
+// This goes by the newest save, which may have words that a frozen tab hasn't heard of.
+pub fn forget_if_untaught(sentence: Str) -> Bool {
+  @saved.change(it => it.forget_if_untaught(sentence))
+}

@@ -12,6 +12,8 @@ pub fn teach(tab: BrowserTab, words: Str) {
 
 pub fn text_of(tab: BrowserTab, selector: Str) -> Text { tab.texts(css(selector)).join(" | ") }
 
+pub fn target_shown(tab: BrowserTab) -> Text { tab.texts(css(".key")).join("") }
+
 pub fn lesson_shown(tab: BrowserTab) -> Text { tab.texts(css(".tray .letters")).join(" ") }
 
 pub fn width_shown(tab: BrowserTab, label: Str) -> F64 {

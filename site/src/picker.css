@@ -27,6 +27,13 @@ strong { grid-column: 1 / -1; font: 700 1.02rem var(--typewriter); overflow-wrap
 small { color: var(--faint); font-size: 0.74rem }
 .bunch { display: flex; font-size: 0.74rem }
 
+/* Remove sits in the card's corner, but outside its link. */
+.own { display: grid }
+.own > * { grid-area: 1 / 1 }
+.own a { align-content: space-between; padding-bottom: 3px }
+.own small { line-height: 2.25rem }
+.own button { place-self: end; height: 2.25rem; margin: 4px; color: var(--missing) }
+
 form { display: flex; flex-direction: row; align-items: end; gap: 8px; max-width: none }
 label { flex: 1; min-width: 0 }
 form button { align-self: end }

@@ -1,4 +1,4 @@
-// The dialog for choosing a target, or writing a new one.
+// The dialog for choosing a target, writing a new one or removing one's own.
 import router
 import widgets/dialog
 import ./drawings { Banana }
@@ -18,7 +18,8 @@ pub view Picker(on.close) {
       <h2>"Choose a target"</h2>
       <button class="ghost small" on.click={on.close()}>"Close"</button>
     </header>
-    <div class="targets">
+    // The list takes the focus when a sentence's Remove button goes.
+    <div class="targets" tabindex="-1" role="group" aria-label="The targets">
       for puzzle in game.built_in_puzzles key puzzle.target() {
         <TargetLink target={puzzle.target()} on.follow={on.close()}>
           <small>"Coach: {one_in(puzzle.par)}"</small>
@@ -26,11 +27,36 @@ pub view Picker(on.close) {
         </TargetLink>
       }
       for target in @own_targets {
-        <TargetLink target={target} on.follow={on.close()}><small>"Your own"</small></TargetLink>
+        <div class="own">
+          <TargetLink target={target} on.follow={on.close()}><small>"Your own"</small></TargetLink>
+          <button class="ghost small" aria-label="Remove {target}" on.click={remove(target)}>
+            "Remove"
+          </button>
+        </div>
       }
     </div>
     <OwnTarget on.accept={on.close()}/>
   </dialog.Dialog>
+}
+
+action remove(sentence: Text) {
+  skip if running
+
+  if not game.forget_if_untaught(sentence) {
+    is_agreed = await dialog.confirm(
+      "Remove {sentence}?",
+      detail: "Its lesson and its best lesson will be forgotten too.",
+      accept: "Remove",
+      is_destructive: true,
+    )
+
+    if not is_agreed { return }
+    game.forget(sentence)
+  }
+
+  if game.target == sentence {
+    router.replace(address_of(game.built_in_puzzles[0].target()))
+  }
 }
 
 view TargetLink(target: Str, children: view(), on.follow) {

@@ -1,12 +1,10 @@
 import json
-import test_tabs { BrowserTab, css, open_tab, role, wait }
-import ./helpers { lesson_shown, teach, text_of }
+import test_tabs { css, open_tab, role, wait }
+import ./helpers { lesson_shown, target_shown, teach, text_of }
 import ./progress { Progress }
 import ./puzzle { built_in }
 
 with test_tabs
-
-fn target_shown(tab: BrowserTab) -> Text { tab.texts(css(".key")).join("") }
 
 test "each target keeps its own lesson, and Back returns to the last one" {
   tab = open_tab("/")

@@ -1,0 +1,122 @@
+// Taking a sentence of one's own off the list of targets.
+import json
+import test_tabs { BrowserTab, css, open_blank_tab, open_tab }
+import ./helpers { lesson_shown, target_shown, teach, text_of }
+import ./progress { Notes, Progress }
+
+with test_tabs
+
+const good_lesson = "BAT CAKE CAME HEAT SAFE SAME THAT THEM"
+
+fn write(tab: BrowserTab, sentence: Str) {
+  tab.click("Targets")
+  tab.type("Or write your own", sentence)
+  tab.click("Coach it")
+}
+
+// Targets has to be open.
+fn own_targets(tab: BrowserTab) -> Text { tab.texts(css(".targets strong"))[9..].join(" | ") }
+
+fn question(tab: BrowserTab) -> Text { text_of(tab, ".confirm h2") }
+
+fn agree(tab: BrowserTab) { tab.click(css(".confirm button", text: "Remove")) }
+
+test "a sentence with no words goes at once, and for good" {
+  tab = open_tab("/")
+  write(tab, "HI MON")
+  tab.click("Targets")
+  expect own_targets(tab) == "HI MON" and text_of(tab, ".targets button") == "Remove"
+  tab.click("Remove HI MON")
+  expect question(tab) == "" and own_targets(tab) == ""
+  expect target_shown(tab) == "THECATSAT" and tab.address() == "/?say=THE%20CAT%20SAT"
+  tab.reload()
+  tab.click("Targets")
+  expect tab.count(css(".targets a")) == 9 and tab.count(css(".targets button")) == 0
+}
+
+test "a sentence with words goes only if the player agrees, and then starts afresh" {
+  tab = open_tab("/")
+  teach(tab, good_lesson)
+  write(tab, "HI MOM")
+  teach(tab, "HIM")
+  (address, saved) = (tab.address(), tab.stored(:local, "progress"))
+  tab.click("Targets")
+  for uses_escape in [false, true] {
+    tab.click("Remove HI MOM")
+    expect question(tab) == "Remove HI MOM?"
+    if uses_escape { tab.press("escape") } else { tab.click("Cancel") }
+    expect own_targets(tab) == "HI MOM" and lesson_shown(tab) == "HIM"
+    expect tab.address() == address and tab.stored(:local, "progress") == saved
+  }
+
+  tab.click("Remove HI MOM")
+  agree(tab)
+  expect own_targets(tab) == "" and target_shown(tab) == "THECATSAT"
+  expect lesson_shown(tab) == good_lesson and text_of(tab, ".harvest") == "3 of 27"
+  tab.visit(address)
+  expect target_shown(tab) == "HIMOM" and lesson_shown(tab) == ""
+}
+
+test "a best lesson is asked about even after Clear, and doesn't come back with its sentence" {
+  tab = open_tab("/")
+  write(tab, "HI MOM")
+  teach(tab, "HIM TAXI MOON FROM DO GO BE AN")
+  tab.click("Clear")
+  expect tab.is_visible("Restore my best")
+  tab.click("Targets")
+  tab.click("Remove HI MOM")
+  agree(tab)
+  tab.click("Close")
+  write(tab, "HI MOM")
+  expect target_shown(tab) == "HIMOM" and lesson_shown(tab) == ""
+  expect not tab.is_visible("Restore my best")
+}
+
+test "removing a sentence that isn't being played leaves the page, and the others' order" {
+  tab = open_tab("/")
+  for sentence in ["HI MON", "HI MOM", "GO ON"] { write(tab, sentence) }
+  teach(tab, "GOT")
+  address = tab.address()
+  tab.click("Targets")
+  tab.click("Remove HI MON")
+  expect own_targets(tab) == "HI MOM | GO ON"
+  expect tab.address() == address and lesson_shown(tab) == "GOT"
+}
+
+test "Remove works from the keyboard, and leaves the focus in the list" {
+  words = each("", "HIM")
+  tab = open_tab("/")
+  write(tab, "HI MOM")
+  teach(tab, words)
+  tab.click("Targets")
+  tab.focus(css(".own a"))
+  tab.press("tab")
+  expect tab.is_focused("Remove HI MOM")
+  tab.press("enter")
+  if words != "" {
+    expect tab.is_focused("Cancel")
+    tab.press("tab")
+    tab.press("enter")
+  }
+
+  expect own_targets(tab) == "" and tab.is_focused(css(".targets"))
+}
+
+test "Remove works by touch on a small phone, and covers none of a long sentence" {
+  set_time_limit(120s)
+  long = "O".repeat(24)
+  var progress = Progress {}
+  progress.by_target[long] = Notes { words: ["BAT"] }
+  tab = open_blank_tab()
+  tab.add_touch_screen()
+  tab.resize(320, 640)
+  tab.visit("/")
+  tab.store(:local, "progress", json.encode(progress))
+  tab.tap("Targets")
+  expect not tab.bounding_box("Remove {long}").overlaps(tab.bounding_box(css(".own strong")))
+  expect not tab.overflows_horizontally(css(".picker"))
+  tab.tap("Remove {long}")
+  expect not tab.overflows_horizontally(css(".confirm"))
+  tab.tap(css(".confirm button", text: "Remove"))
+  expect own_targets(tab) == ""
+}
