@@ -1,4 +1,6 @@
+import json
 import test_tabs { BrowserTab, css }
+import ./progress { Progress }
 
 // Finds each word in the list and adds it.
 pub fn teach(tab: BrowserTab, words: Str) {
@@ -15,6 +17,10 @@ pub fn text_of(tab: BrowserTab, selector: Str) -> Text { tab.texts(css(selector)
 pub fn target_shown(tab: BrowserTab) -> Text { tab.texts(css(".key")).join("") }
 
 pub fn lesson_shown(tab: BrowserTab) -> Text { tab.texts(css(".tray .letters")).join(" ") }
+
+pub fn saved_in(tab: BrowserTab) -> Progress {
+  json.decode<Progress>(tab.stored(:local, "progress") else panic("the test saved a lesson"))
+}
 
 pub fn width_shown(tab: BrowserTab, label: Str) -> F64 {
   width = tab.attribute(css("[aria-label='{label}'] .shaft"), "stroke-width")

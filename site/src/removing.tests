@@ -1,8 +1,9 @@
 // Taking a sentence of one's own off the list of targets.
 import json
 import test_tabs { BrowserTab, css, open_blank_tab, open_tab }
-import ./helpers { lesson_shown, target_shown, teach, text_of }
+import ./helpers { lesson_shown, saved_in, target_shown, teach, text_of }
 import ./progress { Notes, Progress }
+import ./puzzle { built_in }
 
 with test_tabs
 
@@ -119,4 +120,72 @@ test "Remove works by touch on a small phone, and covers none of a long sentence
   expect not tab.overflows_horizontally(css(".confirm"))
   tab.tap(css(".confirm button", text: "Remove"))
   expect own_targets(tab) == ""
+}
+
+test "what another tab has just saved outlasts a removal, even if this one hasn't heard of it" {
+  (words, is_heard) = (each("", "HIM"), each(false, true))
+  tab = open_tab("/")
+  write(tab, "HI MOM")
+  teach(tab, words)
+  tab.click("Targets")
+
+  // The other tab saves just before the last press, so any question is already open.
+  if words != "" { tab.click("Remove HI MOM") }
+  var newer = saved_in(tab)
+  newer.record(built_in()[0].coach)
+  newer.by_target["GO ON"] = Notes { words: ["GOT"], best_words: ["GONE"] }
+  tab.store(:local, "progress", json.encode(newer), is_heard: is_heard)
+  if words != "" { agree(tab) } else { tab.click("Remove HI MOM") }
+
+  expect saved_in(tab).by_target == newer.by_target.filter((target, _) => target != "HI MOM")
+  expect own_targets(tab) == "GO ON"
+  expect lesson_shown(tab) == good_lesson and text_of(tab, ".harvest") == "3 of 27"
+}
+
+test "a tab that slept through a sentence's first word still asks" {
+  tab = open_tab("/")
+  write(tab, "HI MOM")
+  tab.click("Targets")
+  tab.store(:local, "progress", `{"by_target":{"HI MOM":{"words":["HIM"]}}}`, is_heard: false)
+  tab.click("Remove HI MOM")
+  expect question(tab) == "Remove HI MOM?"
+  tab.click("Cancel")
+  expect own_targets(tab) == "HI MOM" and lesson_shown(tab) == "HIM"
+}
+
+test "a tab that slept through a removal doesn't bring the old lesson back" {
+  tab = open_tab("/?say=hi+mom")
+  teach(tab, "HIM")
+  tab.store(:local, "progress", json.encode(Progress {}), is_heard: false)
+  teach(tab, "MOON")
+  expect lesson_shown(tab) == "" and saved_in(tab).by_target.is_empty()
+}
+
+test "two tabs can remove the same sentence at once, while a third is playing it" {
+  playing = open_tab("/")
+  write(playing, "GO ON")
+  write(playing, "HI MOM")
+  teach(playing, "HIM")
+  tabs = [open_tab("/?say=hi+mom"), open_tab("/?say=hi+mom")]
+  for tab in tabs {
+    tab.click("Targets")
+    tab.click("Remove HI MOM")
+  }
+
+  for tab in tabs {
+    agree(tab)
+    expect own_targets(tab) == "GO ON" and target_shown(tab) == "THECATSAT"
+  }
+
+  expect target_shown(playing) == "HIMOM" and lesson_shown(playing) == ""
+}
+
+test "a double click doesn't also remove the sentence that moves up" {
+  tab = open_tab("/")
+  for sentence in ["HI MON", "HI MOM"] { write(tab, sentence) }
+  tab.resize(1280, 900)
+  tab.click("Targets")
+  expect tab.bounding_box("Remove HI MON").y == tab.bounding_box("Remove HI MOM").y
+  tab.double_click("Remove HI MON")
+  expect own_targets(tab) == "HI MOM"
 }

@@ -2,7 +2,7 @@
 import json
 import random
 import test_tabs { BrowserTab, css, open_tab, role }
-import ./helpers { lesson_shown, text_of }
+import ./helpers { lesson_shown, saved_in, text_of }
 import ./lesson { Lesson, words_of }
 import ./progress { Progress }
 import ./puzzle { built_in }
@@ -16,10 +16,6 @@ type Move = write_sentence | add_word | remove_word | take_hint | restore | clea
 data Turn { oversleeps: Bool, move: Move }
 
 const sentences: List<Text> = ["HI MOM", "GO ON"]
-
-fn saved_in(tab: BrowserTab) -> Progress {
-  json.decode<Progress>(tab.stored(:local, "progress") else panic("the test saved a lesson"))
-}
 
 fn make_move(tab: BrowserTab, move: Move, sentence: Str) {
   match move {
