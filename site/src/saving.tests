@@ -111,3 +111,13 @@ test "whatever the player does, the notice stays just as long as the unreadable 
     }
   }
 }
+
+test "a tab that's open when the save is damaged says so, and saves what it still has" {
+  tab = open_tab("/")
+  tab.click("Add THAT")
+  tab.store(:local, "progress", "broken")
+  expect says_save_is_unreadable(tab) and lesson_shown(tab) == "THAT"
+  tab.click("Add CAKE")
+  expect not says_save_is_unreadable(tab)
+  expect saved_in(tab).lesson("THE CAT SAT").words == ["THAT", "CAKE"]
+}
