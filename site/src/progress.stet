@@ -108,6 +108,10 @@ pub fn Progress.forget_if_untaught(edit self, target: Str) -> Bool {
     other == target or @by_target.get(other) == (old @by_target).get(other)
   }
 
+  claim if result {
+    @by_target.keys() == (old @by_target).keys().filter(other => other != target)
+  }
+
   is_untaught = @lesson(target).words.is_empty() and @best_lesson(target).words.is_empty()
   if is_untaught { @forget(target) }
   is_untaught

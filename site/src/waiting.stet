@@ -5,10 +5,10 @@ import ./puzzle { Puzzle }
 pub const tries_per_second = 100_000
 
 pub table Unit | seconds: Size {
-  minute | 60
-  hour   | 60 * 60
-  day    | 24 * 60 * 60
-  year   | 365 * 24 * 60 * 60
+  minute       | 60
+  hour         | 60 * 60
+  day          | 24 * 60 * 60
+  year         | 365 * 24 * 60 * 60
 }
 
 pub type Wait = under_a_minute | lasting(count: Fraction, unit: Unit)
@@ -28,7 +28,9 @@ pub fn average_wait(odds: Fraction) -> Wait {
 
   // Its unit is the largest of which there's at least one.
   claim if result is :lasting(_, unit) {
-    every other: Unit { (other.seconds <= unit.seconds) == (tries >= other.seconds * rate) }
+    every other: Unit {
+      (other.seconds <= unit.seconds) == (tries >= other.seconds * rate)
+    }
   }
 
   unit = Unit.all.last_where(unit => takes_at_least(odds, unit)) else return :under_a_minute
