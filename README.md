@@ -26,6 +26,8 @@ It's written in Stet, whose pages are experimental, and it has been tried only i
 - Clear and "Restore my best" have no Undo. They discard the current lesson unless it's the best.
 - A browser that's killed can lose its last minute of saves, and of two tabs that save in the same
   instant, one may lose.
+- Damage that leaves a save readable, such as a misspelled word or field, gets no notice. Whatever
+  isn't recognized is left out.
 
 ## The rules, and how each is kept
 
@@ -57,6 +59,13 @@ below, a proof is about calls that return, and doesn't rule out a panic or an en
 - Only tested: that it ends in lowest terms, where the commas go, and the rounded figures, such as
   "about 1 in 5,444".
 
+**The wait comes from the exact odds of the lesson on screen.**
+- Proved: before it's rounded, the wait is exactly the average number of tries at 100,000 a second,
+  in the largest unit of which there's at least one. It's under a minute just when it's below 60
+  seconds, and a target is a long shot just when its coach's wait is an hour or more.
+- Only tested: how long each unit is, the rounding and the wording, and that the page passes the
+  lesson on screen. A slow device may type more slowly, and then takes longer.
+
 **A lesson has at most eight different words from the list, and none of the target's own.**
 - Proved: that holds of every lesson, including one that's read from a save, and the target's words
   are just the parts between its spaces. Any other word on the list is offered, and is accepted while
@@ -84,6 +93,17 @@ below, a proof is about calls that return, and doesn't rule out a panic or an en
 - Only tested: the browser's storage, that every control saves by those rules, the total of bananas,
   and that eight hints at most lead to a lesson as good as the coach's.
 
+**Removing a sentence changes no other target.**
+- Proved: forgetting a sentence takes it and both of its lessons out of the progress, and every other
+  target keeps its lesson, its best lesson, its bananas and its place. Removing it unasked succeeds
+  just when neither lesson has a word, and otherwise changes nothing. The page calls `game.forget`,
+  which removes a sentence whatever it has, only after a yes.
+- Only tested: that the question and the removal are about the sentence that was pressed, that the
+  removal is made to the newest save, so that another tab's work is kept, that only your own
+  sentences have the button, and the move to THE CAT SAT.
+
+**A save that can't be read gets a notice.** That's only tested.
+
 **The pages show the hits and near misses.**
 - Proved: a try is marked as a hit just when it's the target, and as a near miss just when the fewest
   slips that explain it are within the limit. Each try adds to the tally by its mark. The page has
@@ -92,8 +112,8 @@ below, a proof is about calls that return, and doesn't rule out a panic or an en
   and starting, and that the pages start over when the lesson changes.
 
 **What the page draws** is only tested. The page tests read back its figures and compare them with
-ones worked out by hand. model.tests also compares the steps, missing pairs, fraction, arrows and
-bananas with a plain model of the spec, for each built-in target and for some extreme ones.
+ones worked out by hand. model.tests also compares the steps, missing pairs, fraction, wait, arrows
+and bananas with a plain model of the spec, for each built-in target and for some extreme ones.
 
 ## Choices where the brief is silent
 
@@ -114,8 +134,11 @@ bananas with a plain model of the spec, for each built-in target and for some ex
   long shot" in place of "plausible" if the wait with the coach's lesson is an hour or more.
 - While the save can't be read, the page says so at the top, and starts afresh. When new progress is
   saved the notice goes, and the old text is set aside in the browser's storage as "progress.unread".
+  A tab that was already open shows the notice too, but keeps what it had, and saves that at its
+  next change.
 - A sentence of your own can be removed from Targets, which forgets it and both of its lessons. The
   page asks first if either has a word, and moves to THE CAT SAT if that sentence was being played.
+  Another tab that's playing it stays there, with an empty lesson.
 
 ## The code
 
@@ -124,7 +147,7 @@ It's all in site/src. The files in the first three rows have no vars or views.
 | For | Files |
 |-|-|
 | The rules | pairs, habits, fraction, odds, lesson, word_list, puzzle, monkey |
-| The game round them | search, cover, targets, advice, progress, proofreading, manuscript |
+| The game round them | search, cover, targets, advice, progress, proofreading, manuscript, waiting |
 | What to show | route, shelves, meter, point, web_layout, wording, remarks |
 | The state | game, typing |
 | The views | app, target_keys, tray, word_bank, word_card, web, scoreboard, typing_room, paper, picker, help, drawings |
