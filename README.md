@@ -4,6 +4,9 @@ A puzzle in a web page. The monkey remembers only which letter tends to follow w
 practice words to shape its habits, so that it can type a sentence that it has never seen.
 
 - **Click words** to add them or take them out. Point at one to see what it would do to the odds.
+- **Swap a word** into a full lesson: click it to pick it up, and then click the card to drop. Each
+  card shows the odds that it would give. Cancel or Escape puts the word down.
+- **Undo and Redo** any change to a lesson, with the buttons or Ctrl+Z and Ctrl+Shift+Z (Cmd on a Mac).
 - **Click an arrow** under the target to list the words that teach that pair, or a key in the web
   to see what follows it. If you're stuck, ask the old coach.
 - **Set the monkey typing.** It hammers out pages, with near misses highlighted, until it gets there.
@@ -23,11 +26,27 @@ It's written in Stet, whose pages are experimental, and it has been tried only i
   refused for its odds.
 - The word list is fixed, and a sentence that no eight of its words can teach is refused. HAPPY
   BIRTHDAY TO YOU is one.
-- Clear and "Restore my best" have no Undo. They discard the current lesson unless it's the best.
 - A browser that's killed can lose its last minute of saves, and of two tabs that save in the same
   instant, one may lose.
 - Damage that leaves a save readable, such as a misspelled word or field, gets no notice. Whatever
   isn't recognized is left out.
+
+## Swapping and Undo
+
+- One lesson is better than another if its exact odds are higher or, where both are impossible, if
+  it has fewer missing pairs. So two can show the same rounded figure, and one still be worse.
+- With a full lesson, pointing at or focusing another word forecasts its best swap, even if that's
+  worse than the present lesson. Of swaps that tie, the best drops the earliest word.
+- Picking a word up changes and saves nothing. Each card then says what swapping it would give, and
+  whether that's better, the same or worse, and the best is marked.
+- The new word takes the old one's place in the order. So does the word in the coach's swap.
+- Cancel, Escape, clicking the word in hand, or any change of lesson or target puts the word down.
+  Searching doesn't. Clicking another word on the list picks that up, or takes it out of the lesson.
+- Adding, taking out, swapping, taking a hint, Clear and "Restore my best" are one step each, and a
+  new step discards what could have been redone. An undo or a redo is saved like any other change.
+- Each target has its own history, of its last 1,000 steps. It lasts until a reload, until another
+  tab changes that target's lesson, or until the sentence is removed.
+- The keys for Undo and Redo do nothing to the lesson in a text box, or while a dialog is open.
 
 ## The rules, and how each is kept
 
