@@ -16,9 +16,8 @@ pub fn advise(lesson: Lesson, coach: Lesson) -> Advice? {
     invariant every option in options { is_sound(option, lesson, coach) }
 
     for drop in droppable(lesson, coach) {
-      var outcome = copy lesson
-      if drop is some(word) { outcome.remove(word) }
-      if outcome.add(add) { options.push(Advice { drop, add, outcome }) }
+      changed = if drop is some(word) { lesson.swapped(word, add) } else { lesson.toggled(add) }
+      if changed is some(outcome) { options.push(Advice { drop, add, outcome }) }
     }
   }
 
@@ -33,7 +32,7 @@ pub spec fn is_sound(advice: Advice, lesson: Lesson, coach: Lesson) -> Bool {
     and match advice.drop {
       some(drop) => lesson.words.has(drop)
         and not coach.words.has(drop)
-        and advice.outcome.words == lesson.words.filter(word => word != drop) + [advice.add]
+        and advice.outcome.is_swap_of(lesson, drop, advice.add)
       none => advice.outcome.words == lesson.words + [advice.add]
     }
 }

@@ -157,7 +157,7 @@ test "the coach suggests a word, then a swap, and then has nothing to add" {
   teach(tab, "THEM CAKE CAME SAFE DO SAME BAT")
   tab.click("Ask the old coach")
   tab.click("Swap DO for HEAT")
-  expect lesson_shown(tab) == "THAT THEM CAKE CAME SAFE SAME BAT HEAT"
+  expect lesson_shown(tab) == "THAT THEM CAKE CAME SAFE HEAT SAME BAT"
   tab.click("Ask the old coach")
   expect tab.is_visible("“I have nothing left to teach you.”")
 }

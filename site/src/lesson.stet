@@ -119,6 +119,30 @@ pub fn Lesson.toggled(self, word: Str) -> Lesson? {
   changed
 }
 
+// The lesson with `add` in the place of `drop`. It's none if that's refused.
+pub fn Lesson.swapped(self, drop: Str, add: Str) -> Lesson? {
+  claim (result is not none) == (@words.has(drop) and @could_take(add))
+  claim if result is some(changed) { changed.is_swap_of(self, drop, add) }
+
+  place = try @words.find(drop)
+  if @words.has(add) or words_of(@target).has(add) or not all_words.has(add) { return none }
+  var words = copy @words
+  words[place] = add
+  Lesson { target: @target, words }
+}
+
+// Whether the word could join the lesson, if there were room.
+pub spec fn Lesson.could_take(self, word: Str) -> Bool {
+  is_allowed(word, @target) and not @words.has(word)
+}
+
+// The new word is just where the old one was, and no other word has moved.
+pub spec fn Lesson.is_swap_of(self, before: Lesson, drop: Str, add: Str) -> Bool {
+  @target == before.target and @words.size == before.words.size and every at in 0..@words.size {
+    @words[at] == if before.words[at] == drop { add } else { before.words[at] }
+  }
+}
+
 pub fn Lesson.habits(self) -> Habits {
   claim result.practiced == pairs_in(@words)
   claim every seen in result.practiced { seen.to is ' ' | 'A'..='Z' }

@@ -34,6 +34,13 @@ test "a click adds a word or takes it out, and a full lesson only lets words out
   expect Lesson("GO ON").toggled("ON") is none
 }
 
+test "a swap puts the new word in the old one's place, unless the rules refuse it" {
+  lesson = Lesson("GO ON", words_of("AN BE DO"))
+  expect lesson.swapped("BE", "ZOO")?.words == words_of("AN ZOO DO")
+  expect lesson.swapped("IF", "ZOO") is none
+  for refused in ["BE", "DO", "ON", "XYZZY"] { expect lesson.swapped("BE", refused) is none }
+}
+
 test "every word of a long target is forbidden, down to the last" {
   words = words_of("A AM AN AS AT BE BY DO")
   expect words == ["A", "AM", "AN", "AS", "AT", "BE", "BY", "DO"]
