@@ -2,6 +2,9 @@ import json
 import test_tabs { BrowserTab, css }
 import ./progress { Progress }
 
+// A full lesson for THE CAT SAT that earns one banana, and that swaps can improve.
+pub const first_try = "THAT CAKE SAFE HEAT CAME CARE CASE CATCH"
+
 // Finds each word in the list and adds it.
 pub fn teach(tab: BrowserTab, words: Str) {
   for word in words.words() {

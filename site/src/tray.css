@@ -22,4 +22,13 @@ li { display: grid; grid-template-columns: minmax(0, 1fr); height: 2.6rem; margi
   font-family: var(--typewriter);
 }
 
-.forecast { margin: 0; color: var(--faint); font-size: 0.875rem }
+/* Its height is fixed, or a long forecast would move the list from under the pointer. */
+.forecast {
+  display: flex;
+  align-items: center;
+  height: 2.4em;
+  margin: 0;
+  color: var(--faint);
+  font-size: 0.875rem;
+  line-height: 1.2;
+}

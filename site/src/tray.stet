@@ -2,6 +2,7 @@
 import ./game
 import ./lesson { Lesson, lesson_size }
 import ./progress { beats }
+import ./swaps { best_of, swaps_for }
 import ./word_card { WordCard }
 import ./wording { odds_summary }
 
@@ -23,12 +24,23 @@ pub view Tray() {
       <li class="vacant" aria-hidden="true">"{place + 1}"</li>
     }
   </ol>
-  <p class="forecast">{forecast(game.lesson, game.considered)}</p>
+  <p class="forecast" aria-live={if game.lesson.is_full() { "polite" }}>
+    {forecast(game.lesson, game.considered)}
+  </p>
 }
 
-// What the odds would be if this word were added or taken out.
+// What the odds would be if this word were added, taken out or swapped in.
 fn forecast(lesson: Lesson, considered: Text?) -> Text {
-  word = considered else return "Now: {odds_summary(lesson.odds())}"
-  changed = lesson.toggled(word) else return "Take a word out to make room for {word}."
-  "{if lesson.words.has(word) { "Without" } else { "With" }} {word}: {odds_summary(changed.odds())}"
+  if considered is some(word) {
+    if lesson.toggled(word) is some(changed) {
+      preposition = if lesson.words.has(word) { "Without" } else { "With" }
+      return "{preposition} {word}: {odds_summary(changed.odds())}"
+    }
+
+    if best_of(swaps_for(lesson, word)) is some(best) {
+      return "{word} in place of {best.drop}: {odds_summary(best.odds)}"
+    }
+  }
+
+  "Now: {odds_summary(lesson.odds())}"
 }
