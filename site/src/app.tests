@@ -14,11 +14,12 @@ test "words go into the lesson, and come out from the tray or the list" {
   expect lesson_shown(tab) == "" and tab.is_disabled("Clear")
 }
 
-test "a ninth word is refused, with the reason" {
+test "a ninth word is picked up, and not added" {
   tab = open_tab("/")
-  teach(tab, "AN BE DO GO HE IF ME NO THAT")
-  expect lesson_shown(tab) == "AN BE DO GO HE IF ME NO"
-  expect tab.has_text(css(".toast"), "The lesson is full. Take a word out to make room for THAT.")
+  teach(tab, "AN BE DO GO HE IF ME NO")
+  tab.click("Pick up THAT")
+  expect lesson_shown(tab) == "AN BE DO GO HE IF ME NO" and tab.count(css(".toast")) == 0
+  expect text_of(tab, "#hand") == "THAT in hand"
 }
 
 test "a word of the target isn't on offer, and searching for it says why" {

@@ -67,12 +67,26 @@ task start_afresh {
   search("")
 }
 
-// Adds the word to the lesson, or takes it out if it's there.
-pub fn toggle(word: Str) {
+// The word that has been picked up, to be swapped into a full lesson.
+pub var in_hand: Text? = none
+
+pub fn put_down() { @in_hand = none }
+
+task let_go {
+  restart on @lesson
+
+  put_down()
+}
+
+// Adds the word to the lesson, or takes it out if it's there. If there's no room for it, it's
+// picked up, or put down again.
+pub fn choose(word: Str) {
   if @lesson.toggled(word) is some(changed) {
     set_lesson(changed)
+  } else if @in_hand == word {
+    put_down()
   } else {
-    toasts.show("The lesson is full. Take a word out to make room for {word}.")
+    @in_hand = word
   }
 }
 

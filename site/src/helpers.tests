@@ -15,6 +15,16 @@ pub fn teach(tab: BrowserTab, words: Str) {
   tab.type("Search the word list", "")
 }
 
+pub fn pick_up(tab: BrowserTab, word: Str) {
+  tab.type("Search the word list", word)
+  tab.click("Pick up {word}")
+}
+
+// The card of one of the lesson's words, while another is in hand.
+pub fn card(word: Str) -> Text { css(".tray [aria-label^='Swap {word} for ']") }
+
+pub fn word_in_hand(tab: BrowserTab) -> Text { text_of(tab, "#hand strong") }
+
 pub fn text_of(tab: BrowserTab, selector: Str) -> Text { tab.texts(css(selector)).join(" | ") }
 
 pub fn target_shown(tab: BrowserTab) -> Text { tab.texts(css(".key")).join("") }

@@ -24,7 +24,10 @@ fn make_move(tab: BrowserTab, move: Move, sentence: Str) {
       tab.type("Or write your own", sentence)
       tab.click("Coach it")
     }
-    :add_word => tab.click("Add {tab.texts(css(".bank .word-card:not(.chosen) .letters"))[0]}")
+    :add_word => {
+      tab.click(css("#offer-{tab.texts(css(".bank .word-card:not(.chosen, .held) .letters"))[0]}"))
+      if tab.is_visible("Cancel") { tab.click(css(".tray li:first-child button")) }
+    }
     :remove_word if lesson_shown(tab) != "" => tab.click(css(".tray li:first-child button"))
     :take_hint => for _ in 0..2 {
       if tab.count(css(".hint")) > 0 { tab.click(css(".hint")) }

@@ -2,6 +2,13 @@ header { display: flex; align-items: center; white-space: nowrap }
 h2 { flex: 1 }
 header button { padding-inline: 7px }
 
+#lesson { display: grid; grid-template-columns: minmax(0, 1fr); gap: 10px; outline: none; scroll-margin: 12px }
+
+#hand { flex: 0 1 auto; outline: none; line-height: 0.8; white-space: normal }
+#hand strong { font-family: var(--typewriter) }
+#hand small { display: inline-block; margin: 0; line-height: 1 }
+.cancel { margin: 0 auto 0 6px }
+
 .tray {
   display: grid;
   grid-template-columns: repeat(4, minmax(0, 1fr));
@@ -12,7 +19,8 @@ header button { padding-inline: 7px }
   outline: none;
 }
 
-li { display: grid; grid-template-columns: minmax(0, 1fr); height: 2.6rem; margin: 0 }
+/* A card has room for a swap's figures, so that picking a word up doesn't move the list. */
+li { display: grid; grid-template-columns: minmax(0, 1fr); min-height: 4.25rem; margin: 0 }
 
 .vacant {
   place-items: center;

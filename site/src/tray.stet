@@ -3,12 +3,29 @@ import ./game
 import ./lesson { Lesson, lesson_size }
 import ./progress { beats }
 import ./swaps { best_of, swaps_for }
-import ./word_card { WordCard }
+import ./word_card { SwapCard, WordCard }
 import ./wording { odds_summary }
 
 pub view Tray() {
+  <div id="lesson" on.keydown.escape={cancel()}>
+    <Heading/>
+    <ol class="tray" tabindex="-1" aria-label="The lesson">
+      if game.in_hand is some(word) { <Swaps word={word}/> } else { <Places/> }
+    </ol>
+  </div>
+  <p class="forecast" aria-live={if game.lesson.is_full() { "polite" }}>
+    {forecast(game.lesson, game.considered)}
+  </p>
+}
+
+view Heading() {
   <header>
-    <h2>"Practice words " <small>"{game.lesson.words.size} of {lesson_size}"</small></h2>
+    if game.in_hand is some(word) {
+      <h2 id="hand" tabindex="-1"><strong>{word}</strong> " " <small>"in hand"</small></h2>
+      <button class="small cancel" on.click={cancel()}>"Cancel"</button>
+    } else {
+      <h2>"Practice words " <small>"{game.lesson.words.size} of {lesson_size}"</small></h2>
+    }
     if beats(game.best_lesson, game.lesson) {
       <button class="ghost small" on.click={game.restore_best()}>"Restore my best"</button>
     }
@@ -16,17 +33,31 @@ pub view Tray() {
       "Clear"
     </button>
   </header>
-  <ol class="tray" tabindex="-1" aria-label="The lesson">
-    for word in game.lesson.words {
-      <li><WordCard word={word} label="Remove {word}"/></li>
-    }
-    for place in game.lesson.words.size..lesson_size {
-      <li class="vacant" aria-hidden="true">"{place + 1}"</li>
-    }
-  </ol>
-  <p class="forecast" aria-live={if game.lesson.is_full() { "polite" }}>
-    {forecast(game.lesson, game.considered)}
-  </p>
+}
+
+view Places() {
+  for word in game.lesson.words {
+    <li><WordCard word={word} label="Remove {word}"/></li>
+  }
+  for place in game.lesson.words.size..lesson_size {
+    <li class="vacant" aria-hidden="true">"{place + 1}"</li>
+  }
+}
+
+view Swaps(word: Str) {
+  live swaps = swaps_for(game.lesson, word)
+  live best = best_of(@swaps)?.drop
+
+  for swap in @swaps {
+    <li><SwapCard swap={swap} add={word} is_best={@best == swap.drop}/></li>
+  }
+}
+
+// The keyboard goes back to where the word was picked up.
+fn cancel() {
+  word = game.in_hand else return
+  Window.focus("offer-{word}")
+  game.put_down()
 }
 
 // What the odds would be if this word were added, taken out or swapped in.

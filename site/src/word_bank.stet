@@ -50,7 +50,8 @@ pub view WordBank() {
         for word in shelf.words {
           <WordCard
             word={word}
-            label={if game.lesson.words.has(word) { "Put back {word}" } else { "Add {word}" }}
+            id="offer-{word}"
+            label="{verb_for(word)} {word}"
             new_pairs={count_taught(word, @missing)}
           />
         }
@@ -60,6 +61,12 @@ pub view WordBank() {
       <button class="small" on.click={@shows_all = true}>"Show all {@matches.size} words"</button>
     }
   </div>
+}
+
+fn verb_for(word: Str) -> Str {
+  if game.lesson.words.has(word) { return "Put back" }
+  if game.in_hand == word { return "Put down" }
+  if game.lesson.is_full() { "Pick up" } else { "Add" }
 }
 
 fn shelf_title(pair_count: Int) -> Text {

@@ -18,6 +18,7 @@
 
 .word-card:hover { border-color: var(--ink) }
 .word-card.chosen { border-color: var(--banana-edge); background: var(--banana-soft) }
+.word-card.held { border: 1px dashed var(--ink); background: var(--ink); color: var(--page) }
 
 /* There's one more mark than there are letters, so each falls between the two keys of its pair. */
 .marks { display: flex; align-items: center; height: 5px }
@@ -36,3 +37,13 @@ i { width: calc(1ch - 2px); height: 5px; margin: 0 1px; border-radius: 3px }
   color: var(--panel);
   font: 700 0.66rem/1.2 var(--font-sans);
 }
+
+.word-card.swap { grid-template: auto 1fr auto / minmax(0, 1fr); gap: 0; padding: 3px 1px }
+.word-card.best { border-color: var(--ink); box-shadow: 0 0 0 1px var(--ink) }
+
+.figure, .judgment { font: 400 0.78rem/1.1 var(--font-sans); text-align: center; white-space: normal }
+.figure { align-self: center }
+.judgment { display: flex; flex-wrap: wrap; justify-content: center; gap: 0 2px; font-weight: 700 }
+.better { color: var(--wanted) }
+.worse { color: var(--missing) }
+.rosette { padding: 0 3px; border-radius: 4px; background: var(--ink); color: var(--panel) }

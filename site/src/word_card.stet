@@ -1,24 +1,57 @@
-// A word to add to the lesson or take out. Under it is a mark for each of its pairs.
+// A word to add to the lesson, take out or swap. Under it is a mark for each of its pairs.
 import ./game
 import ./pairs { pairs_of }
 import ./route { role_of }
+import ./swaps { Swap }
+import ./wording { odds_summary }
 
 // `new_pairs` is how many of the missing pairs the word would teach.
-pub view WordCard(word: Str, label: Str, new_pairs: Int = 0) {
+pub view WordCard(word: Str, label: Str, new_pairs: Int = 0, ...button) {
   <button
     class="plain word-card"
     class.chosen={game.lesson.words.has(word)}
+    class.held={game.in_hand == word}
     aria-label={label}
-    on.click={game.toggle(word)}
+    on.click={choose(word)}
     on.pointerenter={game.consider(word)}
     on.pointerleave={game.consider(none)}
     on.focus={game.consider(word)}
     on.blur={game.consider(none)}
+    ...
   >
     <span class="letters">{word}</span>
     <span class="marks">
       for i, pair in pairs_of(word) key i { <i class={role_of(pair, game.route).name}></i> }
     </span>
     if new_pairs > 0 { <span class="new-pairs">"+{new_pairs}"</span> }
+  </button>
+}
+
+// A word that's picked up takes the keyboard and the window to the cards that it could replace.
+fn choose(word: Str) {
+  game.choose(word)
+  if game.in_hand == word {
+    Window.focus("hand")
+    Window.scroll_into_view("lesson")
+  }
+}
+
+// One of the lesson's words, with what would come of putting `add` in its place.
+pub view SwapCard(swap: Swap, add: Str, is_best: Bool) {
+  live figure = odds_summary(swap.odds)
+  live praise = if is_best { ", the best swap" } else { "" }
+
+  <button
+    class="plain word-card chosen swap"
+    class.best={is_best}
+    aria-label="Swap {swap.drop} for {add}: {@figure}, {swap.verdict.name}{@praise}"
+    on.click={game.set_lesson(swap.outcome)}
+  >
+    <span class="letters">{swap.drop}</span>
+    <span class="figure">{@figure}</span>
+    <span class="judgment">
+      <span class="verdict {swap.verdict.name}">{swap.verdict.name}</span>
+      if is_best { <span class="rosette">"best"</span> }
+    </span>
   </button>
 }
