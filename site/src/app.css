@@ -1,3 +1,5 @@
+.page { outline: none }
+
 .masthead {
   display: flex;
   flex-wrap: wrap;

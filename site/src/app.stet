@@ -1,5 +1,6 @@
 import icons { Icon }
 import widgets/dialog
+import widgets/shortcuts
 import widgets/toasts
 import widgets/tooltips
 import ./game
@@ -16,8 +17,34 @@ import ./word_bank { WordBank }
 // A sentence that has words is only forgotten once the player has agreed.
 claim before game.forget(_) { dialog.confirm returned true }
 
+type Shortcut = put_down
+
 view Page() {
-  <Masthead/>
+  var listener = shortcuts.Listener()
+
+  fn press(key: KeyEvent) {
+    shortcut = @listener.press(key, commands()) else return
+    match shortcut {
+      :put_down => game.put_down()
+    }
+  }
+
+  <div class="page" on.keydown={press(event)}>
+    <Masthead/>
+    <Game/>
+    <dialog.ConfirmDialog/>
+    <toasts.ToastList/>
+    <tooltips.Tooltips/>
+  </div>
+}
+
+// With no word in hand, Escape is left to the browser, which clears the search box with it.
+fn commands() -> List<shortcuts.Command<Shortcut>> {
+  if game.in_hand is none { return [] }
+  [shortcuts.Command { id: Shortcut.put_down, label: "Cancel", keys: "escape" }]
+}
+
+view Game() {
   <main>
     if game.is_save_unreadable {
       <p class="alert warning" role="alert">
@@ -46,9 +73,6 @@ view Page() {
     </div>
     <TypingRoom/>
   </main>
-  <dialog.ConfirmDialog/>
-  <toasts.ToastList/>
-  <tooltips.Tooltips/>
 }
 
 view Masthead() {

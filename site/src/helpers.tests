@@ -35,6 +35,11 @@ pub fn saved_in(tab: BrowserTab) -> Progress {
   json.decode<Progress>(tab.stored(:local, "progress") else panic("the test saved a lesson"))
 }
 
+pub fn is_in_window(tab: BrowserTab, target: Str, width: F64, height: F64) -> Bool {
+  box = tab.bounding_box(target)
+  box.x >= 0.0 and box.y >= 0.0 and box.x + box.width <= width and box.y + box.height <= height
+}
+
 pub fn width_shown(tab: BrowserTab, label: Str) -> F64 {
   width = tab.attribute(css("[aria-label='{label}'] .shaft"), "stroke-width")
   width?.to_float() else panic("an arrow has a width")

@@ -1,6 +1,10 @@
 // Swapping a word into a full lesson.
-import test_tabs { BrowserTab, css, open_tab }
-import ./helpers { card, first_try, lesson_shown, pick_up, teach, text_of, word_in_hand }
+import json
+import test_tabs { BrowserTab, css, open_blank_tab, open_tab, wait }
+import ./helpers {
+  card, first_try, is_in_window, lesson_shown, pick_up, saved_in, teach, text_of, word_in_hand,
+}
+import ./lesson { Lesson, words_of }
 
 with test_tabs
 
@@ -77,4 +81,145 @@ test "a swap is judged by its exact odds, and not by its rounded figure" {
   expect cards_shown(tab)[3] == "TAKE: about 1 in 4.4 million, worse, best"
   tab.click(card("TAKE"))
   expect text_of(tab, ".fraction > span") == "1 | / | 4,374,000"
+}
+
+test "a word that's put down leaves the lesson and the save as they were" {
+  tab = open_tab("/")
+  teach(tab, first_try)
+  saved = tab.stored(:local, "progress")
+  for way in ["Cancel", "Put down SAME", "Escape", "Escape in the search box"] {
+    tab.click("Pick up SAME")
+    expect word_in_hand(tab) == "SAME" and tab.stored(:local, "progress") == saved
+    match way {
+      "Escape" => tab.press("escape")
+      "Escape in the search box" => tab.press_in("Search the word list", "escape")
+      else => tab.click(way)
+    }
+
+    expect word_in_hand(tab) == "" and tab.count(css(".figure")) == 0
+    expect lesson_shown(tab) == first_try and tab.stored(:local, "progress") == saved
+  }
+}
+
+test "another word on the list is picked up instead, or taken out if it's in the lesson" {
+  tab = open_tab("/")
+  teach(tab, first_try)
+  tab.click("Pick up THEM")
+  tab.click("Pick up SAME")
+  expect word_in_hand(tab) == "SAME" and cards_shown(tab)[6] == "CASE: 1 in 32,768, better"
+  tab.click("Put back HEAT")
+  expect lesson_shown(tab) == "THAT CAKE SAFE CAME CARE CASE CATCH" and word_in_hand(tab) == ""
+  tab.click("Add HEAT")
+  expect word_in_hand(tab) == ""
+}
+
+test "a change of lesson or target puts the word down, wherever it comes from" {
+  (tab, other) = (open_tab("/"), open_tab("/"))
+  teach(tab, first_try)
+  tab.click("Pick up SAME")
+  match each("Clear", "a hint", "another target", "another tab") {
+    "Clear" => tab.click("Clear")
+    "a hint" => for _ in 0..2 { tab.click(css(".hint")) }
+    "another target" => {
+      tab.click("Next target")
+      expect word_in_hand(tab) == ""
+      tab.back()
+    }
+    else => other.click("Remove THAT")
+  }
+
+  expect word_in_hand(tab) == "" and tab.count(css(".figure")) == 0
+}
+
+test "the word stays in hand through a search, a dialog and a change to another target" {
+  (tab, other) = (open_tab("/"), open_tab("/?say=the+end"))
+  teach(tab, first_try)
+  tab.click("Pick up SAME")
+  tab.type("Search the word list", "zoo")
+  tab.click("H→E: 1 in 3")
+  tab.click("How it works")
+  tab.press("escape")
+  teach(other, "AND")
+  expect tab.count(css("dialog")) == 0 and word_in_hand(tab) == "SAME"
+}
+
+test "the monkey types on while a word is in hand, and starts over at the swap" {
+  tab = open_tab("/")
+  teach(tab, first_try)
+  tab.click("Type one page")
+  wait(300ms)
+  tab.click("Pick up SAME")
+  wait(5s)
+  expect tab.texts(css(".tally dd"))[0] == "80"
+  tab.click(card("CATCH"))
+  expect tab.texts(css(".tally dd"))[0] == "0"
+}
+
+test "a swap in a tab that slept through a change is refused" {
+  tab = open_tab("/")
+  teach(tab, first_try)
+  tab.click("Pick up SAME")
+  var newer = saved_in(tab)
+  newer.record(Lesson("THE CAT SAT", words_of("BAT CATCH")))
+  tab.store(:local, "progress", json.encode(newer), is_heard: false)
+  tab.click(card("CATCH"))
+  expect lesson_shown(tab) == "BAT CATCH" and word_in_hand(tab) == ""
+  expect tab.has_text(css(".toast"), "The lesson had been changed in another tab.")
+}
+
+test "the keyboard goes to the cards with the word, and back to the list without it" {
+  tab = open_tab("/")
+  teach(tab, first_try)
+  for keys in ["escape", "tab enter", "tab tab tab escape"] {
+    tab.press_in("Pick up SAME", "enter")
+    expect tab.is_focused(css("#hand"))
+    for key in keys.words() { tab.press(key) }
+    expect tab.is_focused("Pick up SAME")
+  }
+
+  for key in "enter tab tab tab tab enter".words() { tab.press(key) }
+  expect lesson_shown(tab) == "THAT SAME SAFE HEAT CAME CARE CASE CATCH"
+  expect tab.is_focused(css(".tray"))
+}
+
+test "on a small phone, tapping a word brings the cards and Cancel into view" {
+  set_time_limit(120s)
+  tab = open_blank_tab()
+  tab.add_touch_screen()
+  tab.resize(375, 667)
+  tab.visit("/")
+  teach(tab, first_try)
+  tab.scroll_by(css(".finder"), 0.0, 600.0)
+  wait(1s)
+  expect not is_in_window(tab, "Remove THAT", 375.0, 667.0)
+  tab.tap("Pick up THEM")
+  wait(1s)
+  for target in first_try.words().list().map(word => card(word)) + ["Cancel"] {
+    expect is_in_window(tab, target, 375.0, 667.0) and not tab.overflows_horizontally(target)
+  }
+
+  expect tab.count(css(".figure")) == 8 and not tab.overflows_horizontally(css("html"))
+  tab.tap(card("CASE"))
+  expect lesson_shown(tab) == "THAT CAKE SAFE HEAT CAME CARE THEM CATCH"
+}
+
+test "neither a long forecast nor picking a word up moves the list" {
+  set_time_limit(120s)
+  tab = open_tab("/?say=monkey+see+monkey+do")
+  teach(tab, "BEE DONKEY KEY TAKE MONK MOUSE SEA SO")
+  tab.type("Search the word list", "bronze")
+  for width in [375, 1366] {
+    tab.resize(width, 768)
+    tab.hover(css("h1"))
+    at_rest = list_offset(tab)
+    tab.hover("Pick up BRONZE")
+    expect list_offset(tab) == at_rest
+    tab.click("Pick up BRONZE")
+    expect list_offset(tab) == at_rest
+    tab.press("escape")
+  }
+}
+
+fn list_offset(tab: BrowserTab) -> F64 {
+  (tab.bounding_box(css(".bank")).y - tab.bounding_box(css(".words-panel")).y).round()
 }
