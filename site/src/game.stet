@@ -2,6 +2,7 @@
 import router
 import storage
 import widgets/toasts
+import ./history { Direction, History }
 import ./lesson { Lesson }
 import ./pairs { Pair, pairs_of }
 import ./progress { Progress }
@@ -25,7 +26,7 @@ fn open(written: Str) -> (Puzzle, Refusal?) {
 pub live target: Text = @puzzle.target()
 pub live route = pairs_of(@target)
 
-live saved = storage.slot("progress", Progress {})
+live saved = storage.slot("progress", Progress {}, on.outside_change: drop_old_histories())
 pub live progress = @saved.value
 pub live is_save_unreadable = @saved.is_unreadable
 pub live best_lesson = @progress.best_lesson(@target)
@@ -94,20 +95,54 @@ pub fn clear() { set_lesson(Lesson(@target)) }
 
 pub fn restore_best() { set_lesson(copy @best_lesson) }
 
-// A tab that has been frozen may be showing an old lesson. Trying to change it brings it up to
-// date.
+// Each target's steps. They aren't saved, so they end with the page.
+var histories = Map<Text, History>()
+
+pub fn can_go(direction: Direction) -> Bool { @histories.get(@target)?.can_go(direction) else false }
+
 pub fn set_lesson(changed: Lesson) {
-  seen = copy @lesson
-  if not @saved.change(it => it.revise(seen, changed)) {
+  (seen, history) = (copy @lesson, @histories.get(@target) else History(@target))
+  keep_history(@saved.change(it => {
+    var next = copy history
+    if next.take_step(edit it, seen, changed) { some(next) } else { none }
+  }))
+}
+
+// Undoes or redoes a step.
+pub fn go(direction: Direction) {
+  if not can_go(direction) { return }
+  history = copy @histories[@target]
+  keep_history(@saved.change(it => {
+    var next = copy history
+    if next.go(edit it, direction) { some(next) } else { none }
+  }))
+}
+
+// There's no history to keep if the change was refused. A tab that has been frozen may be showing
+// an old lesson, and trying to change it brings it up to date.
+fn keep_history(after_change: History?) {
+  if after_change is some(history) {
+    @histories[history.target] = history
+  } else {
     toasts.show("The lesson had been changed in another tab. Here it is as it stands.")
   }
 }
 
+fn drop_old_histories() {
+  newest = copy @progress
+  @histories.retain((_, history) => history.is_current(newest))
+}
+
 pub fn keep_target(sentence: Str) { @saved.change(it => it.keep_target(sentence)) }
 
-pub fn forget(sentence: Str) { @saved.change(it => it.forget(sentence)) }
+pub fn forget(sentence: Str) {
+  @saved.change(it => it.forget(sentence))
+  drop_old_histories()
+}
 
 // This goes by the newest save, which may have words that a frozen tab hasn't heard of.
 pub fn forget_if_untaught(sentence: Str) -> Bool {
-  @saved.change(it => it.forget_if_untaught(sentence))
+  is_forgotten = @saved.change(it => it.forget_if_untaught(sentence))
+  drop_old_histories()
+  is_forgotten
 }

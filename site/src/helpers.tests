@@ -15,6 +15,12 @@ pub fn teach(tab: BrowserTab, words: Str) {
   tab.type("Search the word list", "")
 }
 
+pub fn write(tab: BrowserTab, sentence: Str) {
+  tab.click("Targets")
+  tab.type("Or write your own", sentence)
+  tab.click("Coach it")
+}
+
 pub fn pick_up(tab: BrowserTab, word: Str) {
   tab.type("Search the word list", word)
   tab.click("Pick up {word}")

@@ -1,19 +1,13 @@
 // Taking a sentence of one's own off the list of targets.
 import json
 import test_tabs { BrowserTab, css, open_blank_tab, open_tab }
-import ./helpers { lesson_shown, saved_in, target_shown, teach, text_of }
+import ./helpers { lesson_shown, saved_in, target_shown, teach, text_of, write }
 import ./progress { Notes, Progress }
 import ./puzzle { built_in }
 
 with test_tabs
 
 const good_lesson = "BAT CAKE CAME HEAT SAFE SAME THAT THEM"
-
-fn write(tab: BrowserTab, sentence: Str) {
-  tab.click("Targets")
-  tab.type("Or write your own", sentence)
-  tab.click("Coach it")
-}
 
 // Targets has to be open.
 fn own_targets(tab: BrowserTab) -> Text { tab.texts(css(".targets strong"))[9..].join(" | ") }

@@ -1,6 +1,7 @@
 header { display: flex; align-items: center; white-space: nowrap }
 h2 { flex: 1 }
-header button { padding-inline: 7px }
+footer { display: flex; align-items: center; gap: 6px }
+button { padding-inline: 7px }
 
 #lesson { display: grid; grid-template-columns: minmax(0, 1fr); gap: 10px; outline: none; scroll-margin: 12px }
 
@@ -33,6 +34,7 @@ li { display: grid; grid-template-columns: minmax(0, 1fr); min-height: 4.25rem; 
 /* Its height is fixed, or a long forecast would move the list from under the pointer. */
 .forecast {
   display: flex;
+  flex: 1;
   align-items: center;
   height: 2.4em;
   margin: 0;

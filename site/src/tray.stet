@@ -13,9 +13,13 @@ pub view Tray() {
       if game.in_hand is some(word) { <Swaps word={word}/> } else { <Places/> }
     </ol>
   </div>
-  <p class="forecast" aria-live={if game.lesson.is_full() { "polite" }}>
-    {forecast(game.lesson, game.considered)}
-  </p>
+  <footer>
+    <p class="forecast" aria-live={if game.lesson.is_full() { "polite" }}>
+      {forecast(game.lesson, game.considered)}
+    </p>
+    <button class="small" disabled={not game.can_go(:undo)} on.click={game.go(:undo)}>"Undo"</button>
+    <button class="small" disabled={not game.can_go(:redo)} on.click={game.go(:redo)}>"Redo"</button>
+  </footer>
 }
 
 view Heading() {

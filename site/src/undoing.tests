@@ -1,0 +1,186 @@
+// Undo and Redo, on the page.
+import json
+import test_tabs { BrowserTab, css, open_tab, wait }
+import ./helpers {
+  card, first_try, lesson_shown, pick_up, saved_in, teach, text_of, word_in_hand, write,
+}
+import ./lesson { Lesson, words_of }
+
+with test_tabs
+
+fn has_no_history(tab: BrowserTab) -> Bool { tab.is_disabled("Undo") and tab.is_disabled("Redo") }
+
+fn swap(tab: BrowserTab, drop: Str, add: Str) {
+  pick_up(tab, add)
+  tab.click(card(drop))
+}
+
+test "swaps are undone in order, the bananas stay, and a new step ends Redo" {
+  tab = open_tab("/")
+  expect has_no_history(tab)
+  teach(tab, first_try)
+  swap(tab, "CATCH", "SAME")
+  swap(tab, "CASE", "THEM")
+  for _ in 0..2 { tab.click("Undo") }
+  expect lesson_shown(tab) == first_try and text_of(tab, ".harvest") == "3 of 27"
+  expect tab.is_visible("Restore my best")
+  tab.click("Redo")
+  expect text_of(tab, ".fraction > span") == "1 | / | 24,192" and tab.is_enabled("Redo")
+  tab.click("Remove HEAT")
+  expect tab.is_disabled("Redo")
+}
+
+test "picking a word up isn't a step, and Undo puts it down" {
+  tab = open_tab("/")
+  teach(tab, first_try)
+  tab.click("Pick up SAME")
+  if each(false, true) { tab.press("escape") }
+  tab.click("Undo")
+  expect lesson_shown(tab) == "THAT CAKE SAFE HEAT CAME CARE CASE" and word_in_hand(tab) == ""
+}
+
+test "each kind of change is one step, and going back or forth is saved" {
+  tab = open_tab("/")
+  teach(tab, first_try)
+  var lessons: List<Text> = [first_try]
+  for change in ["a hint", "Remove CAKE", "Add BAT", "a swap", "Clear", "Restore my best"] {
+    match change {
+      "a hint" => for _ in 0..2 { tab.click(css(".hint")) }
+      "a swap" => swap(tab, "SAFE", "ZOO")
+      else => tab.click(change)
+    }
+
+    lessons.push(lesson_shown(tab))
+  }
+
+  for (button, expected) in [("Undo", lessons.reversed()), ("Redo", lessons)] {
+    for words in expected[1..] {
+      tab.click(button)
+      expect lesson_shown(tab) == words
+      expect saved_in(tab).lesson("THE CAT SAT").words.join(" ") == words
+    }
+  }
+
+  tab.reload()
+  expect lesson_shown(tab) == lessons[6] and has_no_history(tab)
+}
+
+test "an undo or a redo starts the monkey's pages over" {
+  tab = open_tab("/")
+  teach(tab, "SAD THAT")
+  for button in ["Undo", "Redo"] {
+    tab.click("Type one page")
+    wait(3s)
+    expect tab.texts(css(".tally dd"))[0] == "80"
+    tab.click(button)
+    expect tab.texts(css(".tally dd"))[0] == "0"
+  }
+}
+
+test "each target has its own history, which survives a visit to another" {
+  tab = open_tab("/")
+  teach(tab, "BAT CAKE")
+  tab.click("Next target")
+  expect has_no_history(tab)
+  teach(tab, "AND")
+  tab.back()
+  tab.click("Undo")
+  expect lesson_shown(tab) == "BAT"
+  tab.forward()
+  expect lesson_shown(tab) == "AND" and tab.is_enabled("Undo") and tab.is_disabled("Redo")
+}
+
+test "a sentence that's removed and written again has no history" {
+  tab = open_tab("/")
+  write(tab, "HI MOM")
+  teach(tab, "HIM")
+
+  // With no words, it's removed unasked, and its lesson is the same before and after.
+  is_cleared = each(false, true)
+  if is_cleared { tab.click("Clear") }
+  tab.click("Targets")
+  tab.click("Remove HI MOM")
+  if not is_cleared { tab.click(css(".confirm button", text: "Remove")) }
+  tab.click("Close")
+  write(tab, "HI MOM")
+  expect lesson_shown(tab) == "" and has_no_history(tab)
+}
+
+test "Undo works when nothing can be saved" {
+  tab = open_tab("/")
+  tab.set_storage_full(true)
+  teach(tab, "THAT CAP")
+  tab.click("Undo")
+  expect lesson_shown(tab) == "THAT"
+  tab.click("Redo")
+  expect lesson_shown(tab) == "THAT CAP"
+}
+
+// It's left on THE CAT SAT.
+fn tab_with_two_histories() -> BrowserTab {
+  tab = open_tab("/")
+  teach(tab, "BAT")
+  tab.click("Next target")
+  teach(tab, "AND")
+  tab.back()
+  tab
+}
+
+fn sleep_through(tab: BrowserTab, target: Str, words: Str) {
+  var newer = saved_in(tab)
+  newer.record(Lesson(target, words_of(words)))
+  tab.store(:local, "progress", json.encode(newer), is_heard: false)
+}
+
+fn was_refused(tab: BrowserTab) -> Bool {
+  tab.count(css(".toast"), showing: "The lesson had been changed in another tab.") == 1
+}
+
+test "another tab's change ends that target's history, and no other's" {
+  tab = tab_with_two_histories()
+  if each(false, true) {
+    teach(open_tab("/"), "CAKE")
+  } else {
+    sleep_through(tab, "THE CAT SAT", "BAT CAKE")
+    tab.click("Undo")
+    expect was_refused(tab)
+  }
+
+  expect lesson_shown(tab) == "BAT CAKE" and has_no_history(tab)
+  expect saved_in(tab).lesson("THE CAT SAT").words == ["BAT", "CAKE"]
+  tab.forward()
+  tab.click("Undo")
+  expect lesson_shown(tab) == ""
+}
+
+test "a history doesn't come back when another tab undoes its own change" {
+  (tab, other) = (tab_with_two_histories(), open_tab("/?say=the+end"))
+  teach(other, "BEND")
+  other.click("Undo")
+  tab.forward()
+  expect lesson_shown(tab) == "AND" and has_no_history(tab)
+}
+
+test "a tab that wakes by changing one target forgets the history of another that it missed" {
+  tab = tab_with_two_histories()
+  sleep_through(tab, "THE END", "AND BEND")
+  tab.click("Undo")
+  expect lesson_shown(tab) == "" and tab.is_enabled("Redo") and not was_refused(tab)
+  tab.forward()
+  expect lesson_shown(tab) == "AND BEND" and has_no_history(tab)
+}
+
+test "neither Undo nor Redo brings back a sentence that another tab has removed" {
+  (button, is_heard) = (each("Undo", "Redo"), each(false, true))
+  tab = open_tab("/")
+  write(tab, "HI MOM")
+  teach(tab, "HIM")
+  tab.click(if button == "Undo" { "Clear" } else { "Undo" })
+  tab.store(:local, "progress", `{"by_target":{}}`, is_heard: is_heard)
+  if not is_heard {
+    tab.click(button)
+    expect was_refused(tab)
+  }
+
+  expect lesson_shown(tab) == "" and has_no_history(tab) and saved_in(tab).by_target.is_empty()
+}
