@@ -17,7 +17,7 @@ import ./word_bank { WordBank }
 // A sentence that has words is only forgotten once the player has agreed.
 claim before game.forget(_) { dialog.confirm returned true }
 
-type Shortcut = put_down
+type Shortcut = undo | redo | put_down
 
 view Page() {
   var listener = shortcuts.Listener()
@@ -25,6 +25,8 @@ view Page() {
   fn press(key: KeyEvent) {
     shortcut = @listener.press(key, commands()) else return
     match shortcut {
+      :undo => game.go(:undo)
+      :redo => game.go(:redo)
       :put_down => game.put_down()
     }
   }
@@ -38,10 +40,18 @@ view Page() {
   </div>
 }
 
-// With no word in hand, Escape is left to the browser, which clears the search box with it.
 fn commands() -> List<shortcuts.Command<Shortcut>> {
-  if game.in_hand is none { return [] }
-  [shortcuts.Command { id: Shortcut.put_down, label: "Cancel", keys: "escape" }]
+  var all: List<shortcuts.Command<Shortcut>> = [
+    shortcuts.Command { id: :undo, label: "Undo", keys: "mod+z" },
+    shortcuts.Command { id: :redo, label: "Redo", keys: "mod+shift+z" },
+  ]
+
+  // With no word in hand, Escape is left to the browser, which clears the search box with it.
+  if game.in_hand is not none {
+    all.push(shortcuts.Command { id: :put_down, label: "Cancel", keys: "escape" })
+  }
+
+  all
 }
 
 view Game() {

@@ -18,6 +18,7 @@ fn cards_shown(tab: BrowserTab) -> List<Text> {
 test "with a full lesson, pointing at a word or focusing it forecasts its best swap" {
   tab = open_tab("/")
   teach(tab, first_try)
+  tab.hover(css("h1"))
   expect text_of(tab, ".forecast") == "Now: about 1 in 100,663"
   tab.hover("Pick up SAME")
   expect text_of(tab, ".forecast") == "SAME in place of CATCH: 1 in 24,192"

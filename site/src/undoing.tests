@@ -184,3 +184,46 @@ test "neither Undo nor Redo brings back a sentence that another tab has removed"
 
   expect lesson_shown(tab) == "" and has_no_history(tab) and saved_in(tab).by_target.is_empty()
 }
+
+test "the keys undo and redo, wherever the last click left the focus" {
+  modifier = each("ctrl", "meta")
+  tab = open_tab("/")
+  teach(tab, first_try)
+  tab.click("Ask the old coach")
+  tab.click("Swap CASE for THEM")
+  hinted = "THAT CAKE SAFE HEAT CAME CARE THEM CATCH"
+  expect lesson_shown(tab) == hinted
+  tab.click("Clear")
+  for (keys, words) in [("z", hinted), ("z", first_try), ("shift+z", hinted), ("z", first_try)] {
+    tab.press("{modifier}+{keys}")
+    expect lesson_shown(tab) == words
+  }
+
+  for keys in ["z", "shift+z"] {
+    tab.press_in("Search the word list", "{modifier}+{keys}")
+    expect lesson_shown(tab) == first_try
+  }
+
+  tab.reload()
+  tab.press("{modifier}+z")
+  expect lesson_shown(tab) == first_try and has_no_history(tab) and not was_refused(tab)
+}
+
+test "the keys leave the lesson alone while a dialog is open" {
+  tab = open_tab("/")
+  write(tab, "HI MOM")
+  teach(tab, "HIM MOON")
+  tab.click("Undo")
+  for presses in [["How it works"], ["Targets"], ["Targets", "Remove HI MOM"]] {
+    for button in presses { tab.click(button) }
+    for keys in ["ctrl+z", "ctrl+shift+z"] {
+      tab.press(keys)
+      expect saved_in(tab).lesson("HI MOM").words == ["HIM"]
+    }
+
+    for _ in presses { tab.press("escape") }
+  }
+
+  tab.press("ctrl+z")
+  expect lesson_shown(tab) == ""
+}
