@@ -36,7 +36,7 @@ p { margin: 0 }
 
 .goal { min-height: 2.8em; font-size: 0.9rem; line-height: 1.4 }
 
-figure { display: grid; justify-items: center; gap: 12px; margin: auto 0 0 }
+figure { display: grid; justify-items: center; gap: 12px; margin: auto 0 }
 figure svg { width: 8.5rem }
 
 figcaption {

@@ -24,15 +24,15 @@ pub view Scoreboard() {
   <Meter/>
   <p class="goal">{next_goal(game.lesson, game.puzzle)}</p>
   <Hint/>
+  <button class="primary" disabled={game.lesson.words.is_empty()} on.click={set_typing()}>
+    "Set the monkey typing"
+  </button>
   <figure>
     <figcaption>{monkey_says(game.lesson)}</figcaption>
     <svg viewBox="-70 -60 140 108" role="img" aria-label="The monkey">
       <Head mood={mood_of(game.lesson, game.puzzle)}/>
     </svg>
   </figure>
-  <button class="primary" disabled={game.lesson.words.is_empty()} on.click={set_typing()}>
-    "Set the monkey typing"
-  </button>
 }
 
 fn set_typing() {

@@ -1,5 +1,8 @@
+import json
 import test_tabs { BrowserTab, css, open_tab }
-import ./helpers { teach, text_of }
+import ./helpers { is_in_window, lesson_shown, teach, text_of }
+import ./progress { Progress }
+import ./puzzle { built_in }
 
 with test_tabs
 
@@ -64,4 +67,19 @@ test "a numerator too long for a machine integer is shown in full" {
 
   // 27 to the 25th power is 6.083 × 10^35.
   expect text_of(tab, ".untrained") == "Hitting keys blindly, it's about 1 in 608 decillion."
+}
+
+test "on a laptop, the monkey can be set typing without scrolling, for each built-in target" {
+  set_time_limit(120s)
+  tab = open_tab("/")
+  tab.resize(1366, 768)
+  var progress = Progress {}
+  for puzzle in built_in() {
+    tab.visit("/?say={puzzle.target().replace(" ", "+")}")
+    expect lesson_shown(tab) == "" and is_in_window(tab, "Set the monkey typing", 1366.0, 768.0)
+    progress.record(puzzle.coach)
+    tab.store(:local, "progress", json.encode(progress))
+    expect lesson_shown(tab) == puzzle.coach.words.join(" ")
+    expect is_in_window(tab, "Set the monkey typing", 1366.0, 768.0)
+  }
 }
