@@ -1,5 +1,5 @@
 import test_tabs { css, open_tab, wait }
-import ./helpers { lesson_shown, teach, text_of }
+import ./helpers { is_in_window, lesson_shown, teach, text_of }
 
 with test_tabs
 
@@ -185,6 +185,14 @@ test "the help's worked example is what the page works out" {
   expect text_of(tab, ".sum") == "{tab.texts(css(".step")).join(" × ")} = 1/4"
   tab.click("Got it")
   expect tab.count(css("dialog")) == 0 and text_of(tab, ".headline") == "1 in 4"
+}
+
+test "the help explains swapping and Undo, and opens at its start on a phone" {
+  tab = open_tab("/")
+  tab.resize(375, 667)
+  tab.click("How it works")
+  expect tab.texts(css(".help strong")).last_items(2) == ["swap a word", "Undo"]
+  expect is_in_window(tab, css(".help h2"), 375.0, 667.0)
 }
 
 test "the page fits a phone, even with a long target and a page of typing" {

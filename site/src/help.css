@@ -1,4 +1,5 @@
 .help { width: min(36rem, 100vw - 24px); max-width: none; background: var(--panel) }
+.help h2 { outline: none }
 .help p { margin: 12px 0; color: var(--ink) }
 .sum { font: 700 1.1rem var(--typewriter); text-align: center }
 

@@ -5,7 +5,8 @@ import ./game
 
 pub view Help(on.close) {
   <dialog.Dialog class="help" aria-label="How it works" on.close={on.close()}>
-    <h2>"How it works"</h2>
+    // With the focus on its button, the dialog would open at its end on a phone.
+    <h2 tabindex="-1" autofocus>"How it works"</h2>
     <p>
       "The monkey remembers only " <strong>"which letter follows which"</strong>
       ". Teach it CAP and BAT, and it starts half of its words with C, always follows C with A, "
@@ -27,6 +28,17 @@ pub view Help(on.close) {
       "Eight words that make the target possible earn " <strong>"a banana"</strong>
       ". The old coach has already searched the list for a good lesson. Reach a tenth of the "
       "coach's chance for a second banana, and half for a third."
+    </p>
+    <p>
+      "To " <strong>"swap a word"</strong>
+      " into a full lesson, click it on the list. Each of your eight cards then shows the odds if "
+      "it made way, and whether they're better, the same or worse. Click a card to swap it, or "
+      "press Cancel or Escape to put the word down."
+    </p>
+    <p>
+      <strong>"Undo"</strong>
+      " takes back any change to a lesson, and Redo makes it again. Ctrl+Z and Ctrl+Shift+Z do "
+      "the same, or Cmd on a Mac. Each target remembers its own steps until you reload."
     </p>
     <button class="primary" on.click={on.close()}>"Got it"</button>
   </dialog.Dialog>
