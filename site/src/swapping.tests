@@ -199,6 +199,7 @@ test "on a small phone, tapping a word brings the cards and Cancel into view" {
     expect is_in_window(tab, target, 375.0, 667.0) and not tab.overflows_horizontally(target)
   }
 
+  expect is_in_window(tab, "Put down THEM", 375.0, 667.0)
   expect tab.count(css(".figure")) == 8 and not tab.overflows_horizontally(css("html"))
   tab.tap(card("CASE"))
   expect lesson_shown(tab) == "THAT CAKE SAFE HEAT CAME CARE THEM CATCH"

@@ -31,8 +31,9 @@ pub view WordCard(word: Str, label: Str, new_pairs: Int = 0, ...button) {
 fn choose(word: Str) {
   game.choose(word)
   if game.in_hand == word {
-    Window.focus("hand")
+    // Left to itself, the focus would scroll further, and take the list out of the window.
     Window.scroll_into_view("lesson")
+    Window.focus("hand")
   }
 }
 
