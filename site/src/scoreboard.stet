@@ -23,10 +23,12 @@ pub view Scoreboard() {
   </div>
   <Meter/>
   <p class="goal">{next_goal(game.lesson, game.puzzle)}</p>
-  <Hint/>
   <button class="primary" disabled={game.lesson.words.is_empty()} on.click={set_typing()}>
     "Set the monkey typing"
   </button>
+
+  // A hint moves up as pairs stop being missing, so no button may come below it.
+  <Hint/>
   <figure>
     <figcaption>{monkey_says(game.lesson)}</figcaption>
     <svg viewBox="-70 -60 140 108" role="img" aria-label="The monkey">
