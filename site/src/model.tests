@@ -3,7 +3,7 @@ import big { Nat }
 import json
 import random
 import test_tabs { BrowserTab, css, open_tab }
-import ./helpers { lesson_shown, teach, text_of, width_shown }
+import ./helpers { card, lesson_shown, pick_up, teach, text_of, width_shown }
 import ./progress { Notes, Progress }
 import ./puzzle { built_in }
 import ./targets { puzzle_for }
@@ -231,4 +231,81 @@ test "the wait agrees with the model in every unit" {
   tab = open_tab("/?say={target}")
   teach(tab, words.join(" "))
   expect_wait(tab, target, words, puzzle_for(target).coach.words)
+}
+
+fn model_missing_count(target: Str, words: [Text]) -> Int {
+  Set.of(model_pairs([target]).filter(pair => model_chance(pair, words).0 == 0)).size
+}
+
+fn model_verdict(target: Str, words: [Text], others: [Text]) -> Text {
+  ((top, bottom), (other_top, other_bottom)) =
+    (model_odds(target, words), model_odds(target, others))
+  lead = if top.is_zero() or other_top.is_zero() {
+    model_missing_count(target, others) - model_missing_count(target, words)
+  } else {
+    top.mul(other_bottom).compare(other_top.mul(bottom))
+  }
+
+  if lead > 0 { "better" } else if lead < 0 { "worse" } else { "same" }
+}
+
+fn model_forecast(target: Str, words: [Text]) -> Text {
+  missing = model_missing_count(target, words)
+  if missing > 0 {
+    return if missing == 1 { "1 pair missing" } else { "{missing} pairs missing" }
+  }
+
+  (top, bottom) = model_odds(target, words)
+  figure = model_figure(bottom, top)
+  is_exact = bottom.gcd(top) == top and not figure.contains("illion")
+  "{if is_exact { "" } else { "about " }}1 in {figure}"
+}
+
+// Picks the word up, reads all that's forecast for it, and returns the lesson of each swap.
+fn expect_swaps(tab: BrowserTab, target: Str, words: [Text], word: Str) -> List<List<Text>> {
+  outcomes = words.map(drop => words.map(kept => if kept == drop { copy word } else { copy kept }))
+  best = outcomes.find_where(outcome => {
+    outcomes.all(other => model_verdict(target, other, outcome) != "better")
+  }) else panic("some swap is unbeaten")
+
+  pick_up(tab, word)
+  tab.focus("Put down {word}")
+  expect text_of(tab, ".forecast")
+    == "{word} in place of {words[best]}: {model_forecast(target, outcomes[best])}"
+  expect tab.texts(css(".figure")) == outcomes.map(outcome => model_forecast(target, outcome))
+  expect tab.texts(css(".verdict"))
+    == outcomes.map(outcome => model_verdict(target, outcome, words))
+  expect text_of(tab, ".tray li:has(.rosette) .letters") == words[best]
+  outcomes
+}
+
+// Each run wanders off from the coach's lesson, into impossible ones, and then retraces its steps.
+test "forecasts, swaps and undos agree with the model" {
+  set_time_limit(120s)
+  which = each(0..11)
+  targets: List<Text> =
+    built_in().map(puzzle => copy puzzle.target()) + ["THORNIGHT CLOUDEER SWAMP", "O".repeat(24)]
+  target = targets[which]
+  coach_words = puzzle_for(target).coach.words
+  tab = open_tab("/?say={target.replace(" ", "+")}")
+  teach(tab, coach_words.join(" "))
+
+  var rng = random.new(which), lessons: List<List<Text>> = [coach_words]
+  for step in 0..4 {
+    words = copy lessons[step]
+    offered = tab.texts(css(".bank .word-card:not(.chosen) .letters"))
+    outcomes = expect_swaps(tab, target, words, offered[rng.below(offered.size)])
+    place = rng.below(8)
+    tab.click(card(words[place]))
+    tab.type("Search the word list", "")
+    expect lesson_shown(tab) == outcomes[place].join(" ")
+    expect_odds(tab, target, outcomes[place])
+    lessons.push(outcomes[place])
+  }
+
+  for words in reverse lessons[..4] {
+    tab.click("Undo")
+    expect lesson_shown(tab) == words.join(" ")
+    expect_odds(tab, target, words)
+  }
 }

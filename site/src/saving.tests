@@ -10,7 +10,16 @@ import ./word_list { all_words }
 
 with test_tabs
 
-type Move = write_sentence | add_word | remove_word | take_hint | restore | clear | reload
+type Move =
+  | write_sentence
+  | add_word
+  | remove_word
+  | take_hint
+  | restore
+  | clear
+  | undo
+  | redo
+  | reload
 
 // Before a move, the tab may sleep through a change that another makes to its lesson.
 data Turn { oversleeps: Bool, move: Move }
@@ -34,6 +43,8 @@ fn make_move(tab: BrowserTab, move: Move, sentence: Str) {
     }
     :restore if tab.is_visible("Restore my best") => tab.click("Restore my best")
     :clear if tab.is_enabled("Clear") => tab.click("Clear")
+    :undo if tab.is_enabled("Undo") => tab.click("Undo")
+    :redo if tab.is_enabled("Redo") => tab.click("Redo")
     :reload => tab.reload()
     else => {}
   }
