@@ -98,7 +98,9 @@ pub fn restore_best() { set_lesson(copy @best_lesson) }
 // Each target's steps. They aren't saved, so they end with the page.
 var histories = Map<Text, History>()
 
-pub fn can_go(direction: Direction) -> Bool { @histories.get(@target)?.can_go(direction) else false }
+pub fn can_go(direction: Direction) -> Bool {
+  @histories.get(@target)?.can_go(direction) else false
+}
 
 pub fn set_lesson(changed: Lesson) {
   (seen, history) = (copy @lesson, @histories.get(@target) else History(@target))

@@ -17,8 +17,12 @@ pub view Tray() {
     <p class="forecast" aria-live={if game.lesson.is_full() { "polite" }}>
       {forecast(game.lesson, game.considered)}
     </p>
-    <button class="small" disabled={not game.can_go(:undo)} on.click={game.go(:undo)}>"Undo"</button>
-    <button class="small" disabled={not game.can_go(:redo)} on.click={game.go(:redo)}>"Redo"</button>
+    <button class="small" disabled={not game.can_go(:undo)} on.click={game.go(:undo)}>
+      "Undo"
+    </button>
+    <button class="small" disabled={not game.can_go(:redo)} on.click={game.go(:redo)}>
+      "Redo"
+    </button>
   </footer>
 }
 
