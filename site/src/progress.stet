@@ -50,8 +50,24 @@ pub fn Progress.record(edit self, lesson: Lesson) {
     target == lesson.target or @by_target.get(target) == (old @by_target).get(target)
   }
 
+  claim @by_target.has(lesson.target)
+  claim every puzzle: Puzzle {
+    if (old self).bananas(puzzle) returns had and @bananas(puzzle) returns has { has >= had }
+  }
+
   proof is_made_from_its_words(lesson)
-  is_best = beats(lesson, @best_lesson(lesson.target))
+  so_far = @best_lesson(lesson.target)
+  is_best = beats(lesson, so_far)
+  prove every puzzle: Puzzle {
+    if is_best
+        and puzzle.bananas_for(so_far) returns had
+        and puzzle.bananas_for(lesson) returns has {
+      has >= had
+    }
+  } by {
+    if is_best { bananas_are_never_lost(puzzle, so_far, lesson) }
+  }
+
   edit notes = @by_target.get_or_insert(lesson.target, Notes {})
   notes.words = lesson.words
   if is_best { notes.best_words = lesson.words }
