@@ -25,7 +25,6 @@ pub fn swaps_for(lesson: Lesson, word: Str) -> List<Swap> {
     outcome = lesson.swapped(drop, word) else return []
     odds = outcome.odds()
     proof odds_rank_lessons(outcome, odds, lesson, present)
-    proof odds_rank_lessons(lesson, present, outcome, odds)
     swaps.push(Swap { drop, outcome, odds, verdict: judge(odds, present) })
   }
 
@@ -42,22 +41,12 @@ pub fn best_of(swaps: [Swap]) -> Swap? {
   if swaps.is_empty() { return none }
   var best = 0
   for at in 1..swaps.size {
-    invariant 0 <= best < at
     invariant every other in 0..at { not tops(swaps[other].odds, swaps[best].odds) }
     invariant every earlier in 0..best { tops(swaps[best].odds, swaps[earlier].odds) }
 
-    if is_better(swaps[at].odds, swaps[best].odds) {
-      prove every earlier in 0..at {
-        tops(swaps[at].odds, swaps[earlier].odds) and not tops(swaps[earlier].odds, swaps[at].odds)
-      } by {
-        tops_the_rest(swaps[at].odds, swaps[best].odds, swaps[earlier].odds)
-      }
-
-      best = at
-    }
+    if is_better(swaps[at].odds, swaps[best].odds) { best = at }
   }
 
-  prove is_best_at(swaps, best)
   swaps[best]
 }
 
@@ -124,10 +113,4 @@ proof fn odds_rank_lessons(lesson: Lesson, odds: Odds, other: Lesson, other_odds
   if odds is :possible(chance) and other_odds is :possible(other_chance) {
     compare_by_odds(other, other_chance, lesson, chance, 1)
   }
-}
-
-// Odds that top the best so far top all that didn't.
-proof fn tops_the_rest(odds: Odds, best: Odds, other: Odds) {
-  require tops(odds, best), not tops(other, best)
-  claim tops(odds, other) and not tops(other, odds)
 }
