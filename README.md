@@ -6,7 +6,7 @@ practice words to shape its habits, so that it can type a sentence that it has n
 - **Click words** to add them or take them out. Point at one to see what it would do to the odds.
 - **Swap a word** into a full lesson: click it to pick it up, and then click the card to drop. Each
   card shows the odds that it would give. Cancel or Escape puts the word down.
-- **Undo and Redo** any change to a lesson, with the buttons or Ctrl+Z and Ctrl+Shift+Z (Cmd on a Mac).
+- **Undo and Redo** any change to a lesson, with the buttons, or Ctrl+Z and Ctrl+Shift+Z (or Cmd).
 - **Click an arrow** under the target to list the words that teach that pair, or a key in the web
   to see what follows it. If you're stuck, ask the old coach.
 - **Set the monkey typing.** It hammers out pages, with near misses highlighted, until it gets there.
@@ -28,6 +28,8 @@ It's written in Stet, whose pages are experimental, and it has been tried only i
   BIRTHDAY TO YOU is one.
 - A browser that's killed can lose its last minute of saves, and of two tabs that save in the same
   instant, one may lose.
+- A tab that sleeps while another changes a lesson and then puts it back exactly, or removes an
+  untaught sentence and writes it again, can't tell, and keeps that target's history.
 - Damage that leaves a save readable, such as a misspelled word or field, gets no notice. Whatever
   isn't recognized is left out.
 
@@ -39,6 +41,8 @@ It's written in Stet, whose pages are experimental, and it has been tried only i
   worse than the present lesson. Of swaps that tie, the best drops the earliest word.
 - Picking a word up changes and saves nothing. Each card then says what swapping it would give, and
   whether that's better, the same or worse, and the best is marked.
+- Picking a word up moves the keyboard's focus to the cards' heading. From there, Cancel or Escape
+  takes it back to the word on the list.
 - The new word takes the old one's place in the order. So does the word in the coach's swap.
 - Cancel, Escape, clicking the word in hand, or any change of lesson or target puts the word down.
   Searching doesn't. Clicking another word on the list picks that up, or takes it out of the lesson.
@@ -112,6 +116,23 @@ below, a proof is about calls that return, and doesn't rule out a panic or an en
 - Only tested: the browser's storage, that every control saves by those rules, the total of bananas,
   and that eight hints at most lead to a lesson as good as the coach's.
 
+**A swap gives what was forecast, and no other swap of that word beats the best.**
+- Proved: a word that the lesson could take has one swap for each card, with the new word in that
+  card's place and the rest as they were. Its odds are that lesson's exact odds, or its true number
+  of missing pairs, and it's called better or worse just when it is. No swap is better than the best,
+  and every earlier one is worse. The coach's swap keeps the order too.
+- Only tested: that each card shows its own swap and makes it, the wording of the figures, picking a
+  word up and putting it down, the keyboard, touch, and what's in view.
+
+**Undo and Redo are exact, and lose nothing that was earned.**
+- Proved: undoing a step that was just made gives the lesson before it, in its order. At any depth,
+  an undo and then a redo end where they began, and so do a redo and then an undo. No step, undo or
+  redo touches another target, worsens a best lesson or costs a banana. A new step leaves nothing to
+  redo. An undo or a redo is made just when there's one to make and the save still has what this tab
+  left for that target, so it never overwrites a different lesson or brings back a sentence.
+- Only tested: that a run of undos goes back through the steps in order, for 1,000 of them, that each
+  control makes one step, that a history is forgotten when it should be, and the keys.
+
 **Removing a sentence changes no other target.**
 - Proved: forgetting a sentence takes it and both of its lessons out of the progress, and every other
   target keeps its lesson, its best lesson, its bananas and its place. Removing it unasked succeeds
@@ -131,8 +152,8 @@ below, a proof is about calls that return, and doesn't rule out a panic or an en
   and starting, and that the pages start over when the lesson changes.
 
 **What the page draws** is only tested. The page tests read back its figures and compare them with
-ones worked out by hand. model.tests also compares the steps, missing pairs, fraction, wait, arrows
-and bananas with a plain model of the spec, for each built-in target and for some extreme ones.
+ones worked out by hand. model.tests also compares the steps, missing pairs, fraction, wait, arrows,
+bananas and swaps with a plain model of the spec, for each built-in target and for some extreme ones.
 
 ## Choices where the brief is silent
 
@@ -166,12 +187,12 @@ It's all in site/src. The files in the first three rows have no vars or views.
 | For | Files |
 |-|-|
 | The rules | pairs, habits, fraction, odds, lesson, word_list, puzzle, monkey |
-| The game round them | search, cover, targets, advice, progress, proofreading, manuscript, waiting |
+| The game round them | search, cover, targets, advice, swaps, progress, history, proofreading, manuscript, waiting |
 | What to show | route, shelves, meter, point, web_layout, wording, remarks |
 | The state | game, typing |
 | The views | app, target_keys, tray, word_bank, word_card, web, scoreboard, typing_room, paper, picker, help, drawings |
 
-The page uses Stet's look, dialogs, toasts, tooltips and icons. It leaves out the combobox and its
-MultiSelect, since the game is to compare many words at a glance while watching the web, which a
-list that pops up would cover. It leaves out extra/zoomable, since the web always fits its panel,
-and extra/data_table, since nothing here is a table.
+The page uses Stet's look, dialogs, toasts, tooltips, shortcuts, icons and extra/undo. It leaves out
+the combobox and its MultiSelect, since the game is to compare many words at a glance while watching
+the web, which a list that pops up would cover. It leaves out extra/zoomable, since the web always
+fits its panel, and extra/data_table, since nothing here is a table.
