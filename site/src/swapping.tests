@@ -205,6 +205,21 @@ test "on a small phone, tapping a word brings the cards and Cancel into view" {
   expect lesson_shown(tab) == "THAT CAKE SAFE HEAT CAME CARE THEM CATCH"
 }
 
+test "Cancel fits beside the other buttons on the narrowest phones" {
+  set_time_limit(120s)
+  tab = open_blank_tab()
+  tab.add_touch_screen()
+  tab.visit("/")
+  teach(tab, first_try)
+  tab.click("Pick up SAME")
+  tab.click(card("THAT"))
+  pick_up(tab, "BRONZE")
+  for width in [320, 360] {
+    tab.resize(width, 640)
+    expect tab.is_visible("Restore my best") and not tab.overflows_horizontally(css("#lesson"))
+  }
+}
+
 test "neither a long forecast nor picking a word up moves the list" {
   set_time_limit(120s)
   tab = open_tab("/?say=monkey+see+monkey+do")

@@ -42,3 +42,7 @@ li { display: grid; grid-template-columns: minmax(0, 1fr); min-height: 4.25rem; 
   font-size: 0.875rem;
   line-height: 1.2;
 }
+
+@media (width < 360px) {
+  header { flex-wrap: wrap; justify-content: end }
+}
