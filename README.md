@@ -11,6 +11,7 @@ practice words to shape its habits, so that it can type a sentence that it has n
   to see what follows it. If you're stuck, ask the old coach.
 - **Set the monkey typing.** It hammers out pages, with near misses highlighted, until it gets there.
 - **Earn three bananas** on each of nine targets, or write your own and send its address to a friend.
+- **Edit a sentence of your own** in Targets, to fix a typo or try a variation, and keep its words.
 
 It's written in Stet, whose pages are experimental, and it has been tried only in Chromium.
 
@@ -49,8 +50,33 @@ It's written in Stet, whose pages are experimental, and it has been tried only i
 - Adding, taking out, swapping, taking a hint, Clear and "Restore my best" are one step each, and a
   new step discards what could have been redone. An undo or a redo is saved like any other change.
 - Each target has its own history, of its last 1,000 steps. It lasts until a reload, until another
-  tab changes that target's lesson, or until the sentence is removed.
+  tab changes that target's lesson, or until the sentence is edited or removed.
 - The keys for Undo and Redo do nothing to the lesson in a text box, or while a dialog is open.
+
+## Editing a sentence
+
+- In Targets, each sentence of your own has Edit beside Remove. It shows the sentence in a text box,
+  one at a time. Save or Enter makes the edit. Cancel, or closing Targets, changes nothing.
+- The text is tidied and checked like a new sentence. If it tidies to the same sentence, the edit
+  just ends, and Targets stays open and the history is kept.
+- The new wording takes the old one's place on the list, and the page plays it, with fresh pages. If
+  the page was playing the old wording, the new address replaces the old one, so Back skips it.
+- The lesson and the best lesson come along, in their order, and are judged by the new wording. If
+  the lesson now beats the best one, it becomes the best. A best lesson that's no longer eight words
+  that make the target possible is kept, but "Restore my best" doesn't offer it.
+- An edit isn't a step for Undo, and the edited sentence starts with no history.
+- The edit is made to the newest save. Another tab that's playing the old wording stays there, with
+  an empty lesson.
+
+The ticket left these open:
+
+- A target's own words are always forbidden. So a practice word that's in the new wording is taken
+  out of both lessons, and the page says which. Editing back doesn't return it.
+- An edit is refused if the new wording is already on the list, as a built-in target or one of your
+  own, since that target's lessons would be overwritten.
+- It's refused if another tab has removed or edited the sentence in the meantime.
+- It's refused if the browser won't save it, since it wouldn't survive a reload.
+- Each refusal says why, keeps your text in the box and changes nothing.
 
 ## The rules, and how each is kept
 
