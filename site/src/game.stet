@@ -7,6 +7,7 @@ import ./lesson { Lesson }
 import ./pairs { Pair, pairs_of }
 import ./progress { Progress }
 import ./puzzle { Puzzle, built_in }
+import ./rewording
 import ./shelves { Filter }
 import ./targets { Refusal, puzzle_for }
 
@@ -136,6 +137,15 @@ fn drop_old_histories() {
 }
 
 pub fn keep_target(sentence: Str) { @saved.change(it => it.keep_target(sentence)) }
+
+// Makes the edit to the newest save, or fails and changes nothing.
+pub fn reword(sentence: Str, reworded: Puzzle) {
+  @saved.change(it => rewording.reword(edit it, sentence, reworded))
+
+  // A tab that has been frozen may have steps for an earlier sentence with the new wording.
+  @histories.swap_remove(reworded.target())
+  drop_old_histories()
+}
 
 pub fn forget(sentence: Str) {
   @saved.change(it => it.forget(sentence))

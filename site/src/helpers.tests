@@ -21,6 +21,18 @@ pub fn write(tab: BrowserTab, sentence: Str) {
   tab.click("Coach it")
 }
 
+// Opens Targets, and types a new wording for the sentence without saving it.
+pub fn start_edit(tab: BrowserTab, sentence: Str, written: Str) {
+  tab.click("Targets")
+  tab.click("Edit {sentence}")
+  tab.type("New wording for {sentence}", written)
+}
+
+pub fn edit_to(tab: BrowserTab, sentence: Str, written: Str) {
+  start_edit(tab, sentence, written)
+  tab.click("Save")
+}
+
 pub fn pick_up(tab: BrowserTab, word: Str) {
   tab.type("Search the word list", word)
   tab.click("Pick up {word}")
@@ -36,6 +48,13 @@ pub fn text_of(tab: BrowserTab, selector: Str) -> Text { tab.texts(css(selector)
 pub fn target_shown(tab: BrowserTab) -> Text { tab.texts(css(".key")).join("") }
 
 pub fn lesson_shown(tab: BrowserTab) -> Text { tab.texts(css(".tray .letters")).join(" ") }
+
+// Targets has to be open.
+pub fn own_targets(tab: BrowserTab) -> Text { tab.texts(css(".targets strong"))[9..].join(" | ") }
+
+pub fn has_no_history(tab: BrowserTab) -> Bool {
+  tab.is_disabled("Undo") and tab.is_disabled("Redo")
+}
 
 pub fn saved_in(tab: BrowserTab) -> Progress {
   json.decode<Progress>(tab.stored(:local, "progress") else panic("the test saved a lesson"))

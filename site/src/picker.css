@@ -27,12 +27,14 @@ strong { grid-column: 1 / -1; font: 700 1.02rem var(--typewriter); overflow-wrap
 small { color: var(--faint); font-size: 0.74rem }
 .bunch { display: flex; font-size: 0.74rem }
 
-/* Remove sits in the card's corner, but outside its link. */
+/* Edit and Remove sit in the card's corner, but outside its link. */
 .own { display: grid }
 .own > * { grid-area: 1 / 1 }
 .own a { align-content: space-between; padding-bottom: 3px }
 .own small { line-height: 2.25rem }
-.own button { place-self: end; height: 2.25rem; margin: 4px; color: var(--missing) }
+.actions { display: flex; place-self: end; margin: 4px }
+.actions button { height: 2.25rem }
+.remove { color: var(--missing) }
 
 form { display: flex; flex-direction: row; align-items: end; gap: 8px; max-width: none }
 label { flex: 1; min-width: 0 }
@@ -40,3 +42,17 @@ form button { align-self: end }
 input { width: 100%; max-width: none }
 p { margin: 8px 0 0; color: var(--faint); font-size: 0.875rem }
 .problem { color: var(--missing) }
+
+/* The text box has a whole row of the list, and on a phone its buttons go below it. */
+.editor {
+  grid-column: 1 / -1;
+  flex-wrap: wrap;
+  justify-content: end;
+  padding: 10px 12px;
+  border: 1px solid var(--ink);
+  border-radius: 10px;
+  background: var(--page);
+}
+
+.editor label { flex-basis: 16rem; overflow-wrap: anywhere }
+.editor .problem { flex-basis: 100%; margin: 0 }

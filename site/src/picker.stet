@@ -1,4 +1,4 @@
-// The dialog for choosing a target, writing a new one or removing one's own.
+// The dialog for choosing a target, writing a new one, or editing or removing one's own.
 import router
 import widgets/dialog
 import ./drawings { Banana }
@@ -9,9 +9,23 @@ import ./wording { one_in }
 pub fn address_of(target: Str) -> Href { "?say={target}" }
 
 pub view Picker(on.close) {
+  var editing: Text? = none
+
   live own_targets = game.progress.by_target.keys().filter(target => {
     not game.built_in_puzzles.any(puzzle => puzzle.target() == target)
   })
+
+  // The text box stays, with what's been typed, even if another tab takes its sentence away.
+  live rows = if @editing is some(sentence) and not @own_targets.has(sentence) {
+    @own_targets + [sentence]
+  } else {
+    @own_targets
+  }
+
+  fn stop_editing(sentence: Str) {
+    Window.focus(edit_button_id(sentence))
+    @editing = none
+  }
 
   <dialog.Dialog class="picker" aria-label="Choose a target" on.close={on.close()}>
     <header>
@@ -26,17 +40,75 @@ pub view Picker(on.close) {
           <Bunch earned={game.progress.bananas(puzzle)}/>
         </TargetLink>
       }
-      for target in @own_targets {
-        <div class="own">
-          <TargetLink target={target} on.follow={on.close()}><small>"Your own"</small></TargetLink>
-          <button class="ghost small" aria-label="Remove {target}" on.click={remove(target)}>
-            "Remove"
-          </button>
-        </div>
+      for target in @rows {
+        if @editing == target {
+          <Editor sentence={target} on.save={on.close()} on.stop={stop_editing(target)}/>
+        } else {
+          <OwnCard sentence={target} on.follow={on.close()} on.reword={@editing = target}/>
+        }
       }
     </div>
     <OwnTarget on.accept={on.close()}/>
   </dialog.Dialog>
+}
+
+view OwnCard(sentence: Str, on.follow, on.reword) {
+  <div class="own">
+    <TargetLink target={sentence} on.follow={on.follow()}><small>"Your own"</small></TargetLink>
+    <div class="actions">
+      <button
+        class="ghost small"
+        id={edit_button_id(sentence)}
+        aria-label="Edit {sentence}"
+        on.click={on.reword()}
+      >
+        "Edit"
+      </button>
+      <button class="ghost small remove" aria-label="Remove {sentence}" on.click={remove(sentence)}>
+        "Remove"
+      </button>
+    </div>
+  </div>
+}
+
+fn edit_button_id(sentence: Str) -> HtmlName { "edit-{sentence.replace(" ", "-")}" }
+
+// It sends `on.stop` if the edit ends with the sentence as it was.
+view Editor(sentence: Str, on.save, on.stop) {
+  var written: Text = sentence
+  var problem: Text? = none
+
+  fn submit() {
+    puzzle = puzzle_for(@written) catch refusal {
+      @problem = refusal.message()
+      return
+    }
+
+    if puzzle.target() == sentence {
+      on.stop()
+      return
+    }
+
+    game.reword(sentence, puzzle) catch refusal {
+      @problem = refusal.message()
+      return
+    }
+
+    // Back shouldn't lead to the wording that has gone.
+    address = address_of(puzzle.target())
+    if game.target == sentence { router.replace(address) } else { router.push(address) }
+    on.save()
+  }
+
+  <form class="editor" on.submit={submit()}>
+    <label>
+      "New wording for {sentence}"
+      <input autofocus autocomplete="off" value={edit @written} on.input={@problem = none}/>
+    </label>
+    <button class="primary">"Save"</button>
+    <button type="button" on.click={on.stop()}>"Cancel"</button>
+    if @problem is some(problem) { <p class="problem" role="alert">{problem}</p> }
+  </form>
 }
 
 action remove(sentence: Text) {

@@ -1,16 +1,13 @@
 // Taking a sentence of one's own off the list of targets.
 import json
 import test_tabs { BrowserTab, css, open_blank_tab, open_tab }
-import ./helpers { lesson_shown, saved_in, target_shown, teach, text_of, write }
+import ./helpers { lesson_shown, own_targets, saved_in, target_shown, teach, text_of, write }
 import ./progress { Notes, Progress }
 import ./puzzle { built_in }
 
 with test_tabs
 
 const good_lesson = "BAT CAKE CAME HEAT SAFE SAME THAT THEM"
-
-// Targets has to be open.
-fn own_targets(tab: BrowserTab) -> Text { tab.texts(css(".targets strong"))[9..].join(" | ") }
 
 fn question(tab: BrowserTab) -> Text { text_of(tab, ".confirm h2") }
 
@@ -20,7 +17,7 @@ test "a sentence with no words goes at once, and for good" {
   tab = open_tab("/")
   write(tab, "HI MON")
   tab.click("Targets")
-  expect own_targets(tab) == "HI MON" and text_of(tab, ".targets button") == "Remove"
+  expect own_targets(tab) == "HI MON" and text_of(tab, ".targets button") == "Edit | Remove"
   tab.click("Remove HI MON")
   expect question(tab) == "" and own_targets(tab) == ""
   expect target_shown(tab) == "THECATSAT" and tab.address() == "/?say=THE%20CAT%20SAT"
@@ -85,7 +82,7 @@ test "Remove works from the keyboard, and leaves the focus in the list" {
   teach(tab, words)
   tab.click("Targets")
   tab.focus(css(".own a"))
-  tab.press("tab")
+  for _ in 0..2 { tab.press("tab") }
   expect tab.is_focused("Remove HI MOM")
   tab.press("enter")
   if words != "" {

@@ -2,13 +2,12 @@
 import json
 import test_tabs { BrowserTab, css, open_tab, wait }
 import ./helpers {
-  card, first_try, lesson_shown, pick_up, saved_in, teach, text_of, word_in_hand, write,
+  card, first_try, has_no_history, lesson_shown, pick_up, saved_in, teach, text_of, word_in_hand,
+  write,
 }
 import ./lesson { Lesson, words_of }
 
 with test_tabs
-
-fn has_no_history(tab: BrowserTab) -> Bool { tab.is_disabled("Undo") and tab.is_disabled("Redo") }
 
 fn swap(tab: BrowserTab, drop: Str, add: Str) {
   pick_up(tab, add)

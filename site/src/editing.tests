@@ -1,0 +1,232 @@
+// Editing a sentence of one's own, on the page.
+import json
+import test_tabs { BrowserTab, css, open_tab, role, wait }
+import ./helpers {
+  card, edit_to, has_no_history, lesson_shown, own_targets, pick_up, saved_in, start_edit,
+  target_shown, teach, text_of, word_in_hand, write,
+}
+import ./lesson { Lesson }
+import ./progress { Progress }
+import ./puzzle { built_in }
+
+with test_tabs
+
+const with_kiwi = "HIM SKI MOO ROOM MUD HUM HID KIWI"
+
+fn tab_on_hi_mom(words: Str) -> BrowserTab {
+  tab = open_tab("/")
+  write(tab, "HI MOM")
+  teach(tab, words)
+  tab
+}
+
+fn fraction_shown(tab: BrowserTab) -> Text { tab.texts(css(".fraction > span")).join("") }
+
+fn expect_refusal(tab: BrowserTab, written: Str, reason: Str) {
+  expect text_of(tab, ".editor [role=alert]") == reason
+  expect tab.value(css(".editor input")) == written
+}
+
+test "an edited sentence is played with its words, and keeps its place after a reload" {
+  tab = tab_on_hi_mom(with_kiwi)
+  expect fraction_shown(tab) == "3/4,000"
+  write(tab, "GOOD NIGHT")
+  tab.click("Targets")
+  tab.click(css(".targets strong", text: "THE END"))
+  start_edit(tab, "HI MOM", "hi, mum!")
+  tab.press("enter")
+  for _ in 0..2 {
+    expect tab.count(css("dialog")) == 0 and tab.address() == "/?say=HI%20MUM"
+    expect target_shown(tab) == "HIMUM" and lesson_shown(tab) == with_kiwi and has_no_history(tab)
+    expect fraction_shown(tab) == "3/2,000" and text_of(tab, ".headline") == "about 1 in 667"
+    tab.click("Targets")
+    expect own_targets(tab) == "HI MUM | GOOD NIGHT"
+    tab.reload()
+  }
+}
+
+test "the words stay through a wording that they can't teach" {
+  tab = tab_on_hi_mom(with_kiwi)
+  expect tab.count(css(".meter .earned")) > 0
+  edit_to(tab, "HI MOM", "HI TOM")
+  expect lesson_shown(tab) == with_kiwi and text_of(tab, ".headline") == "Impossible"
+  expect text_of(tab, ".missing-pairs button") == "start→T | T→O"
+  expect tab.count(css(".meter .earned")) == 0
+  edit_to(tab, "HI TOM", "HI MOM")
+  expect fraction_shown(tab) == "3/4,000"
+}
+
+test "the best lesson comes along after Clear" {
+  tab = tab_on_hi_mom(with_kiwi)
+  tab.click("Clear")
+  edit_to(tab, "HI MOM", "HI MUM")
+  expect lesson_shown(tab) == ""
+  tab.click("Restore my best")
+  expect lesson_shown(tab) == with_kiwi and fraction_shown(tab) == "3/2,000"
+}
+
+test "a lesson that now beats the best one becomes the best" {
+  tab = tab_on_hi_mom(with_kiwi)
+  pick_up(tab, "GUM")
+  tab.click(card("KIWI"))
+  expect fraction_shown(tab) == "1/1,728" and tab.is_visible("Restore my best")
+  edit_to(tab, "HI MOM", "HI MUM")
+  expect fraction_shown(tab) == "1/648" and not tab.is_visible("Restore my best")
+  tab.click("Clear")
+  tab.click("Restore my best")
+  expect lesson_shown(tab) == "HIM SKI MOO ROOM MUD HUM HID GUM"
+}
+
+test "a refused edit, Cancel and the same wording all leave the save and the history" {
+  tab = tab_on_hi_mom("HIM")
+  saved = tab.stored(:local, "progress")
+  tab.click("Targets")
+  tab.click("Edit HI MOM")
+  for (written, reason) in [
+    ("hi mom & dad", "The typewriter has only the letters A to Z and a space bar."),
+    ("happy birthday to you", "No eight words on the list can teach it. Try a shorter one."),
+    ("", "Write a few words first."),
+  ] {
+    tab.type("New wording for HI MOM", written)
+    expect tab.count(role(:alert)) == 0
+    tab.click("Save")
+    expect_refusal(tab, written, reason)
+  }
+
+  tab.click("Cancel")
+  tab.click("Edit HI MOM")
+  expect tab.value("New wording for HI MOM") == "HI MOM" and tab.count(role(:alert)) == 0
+  tab.type("New wording for HI MOM", "Hi  mom.")
+  tab.click("Save")
+  expect own_targets(tab) == "HI MOM" and tab.count(css(".editor")) == 0
+  expect tab.stored(:local, "progress") == saved
+  tab.click("Close")
+  tab.click("Undo")
+  expect lesson_shown(tab) == ""
+}
+
+test "an edit never overwrites another target, whether it's built in or one's own" {
+  tab = tab_on_hi_mom("HIM")
+  write(tab, "GO ON")
+  saved = tab.stored(:local, "progress")
+  written = each("hi mom", "the end")
+  edit_to(tab, "GO ON", written)
+  expect_refusal(tab, written, "That sentence is already on the list.")
+  expect tab.stored(:local, "progress") == saved and target_shown(tab) == "GOON"
+}
+
+test "other targets keep their histories, and the old wording starts afresh" {
+  tab = open_tab("/")
+  for _ in 0..4 {
+    teach(tab, "BAT")
+    tab.click("Next target")
+  }
+
+  write(tab, "HI MOM")
+  teach(tab, "HIM")
+  edit_to(tab, "HI MOM", "HI MUM")
+  for target in ["THE CAT SAT", "THE END", "GO BANANAS", "MAKE IT SO"] {
+    tab.click("Targets")
+    tab.click(css(".targets strong", text: target))
+    expect lesson_shown(tab) == "BAT"
+    tab.click("Undo")
+    expect lesson_shown(tab) == ""
+  }
+
+  write(tab, "HI MOM")
+  expect lesson_shown(tab) == "" and has_no_history(tab)
+}
+
+test "editing there and back brings back no history, pages or word in hand" {
+  tab = tab_on_hi_mom(with_kiwi)
+  tab.click("Type one page")
+  wait(200ms)
+  pick_up(tab, "GUM")
+  expect tab.texts(css(".tally dd"))[0] != "0" and word_in_hand(tab) == "GUM"
+  for (sentence, wording) in [("HI MOM", "HI MUM"), ("HI MUM", "HI MOM")] {
+    edit_to(tab, sentence, wording)
+    wait(200ms)
+    expect tab.texts(css(".tally dd"))[0] == "0" and word_in_hand(tab) == "" and has_no_history(tab)
+  }
+}
+
+test "Back goes to the last target, and skips a wording that has gone" {
+  tab = tab_on_hi_mom("")
+  is_playing_it = each(false, true)
+  if not is_playing_it { write(tab, "GO ON") }
+  edit_to(tab, "HI MOM", "HI MUM")
+  tab.back()
+  expect target_shown(tab) == if is_playing_it { "THECATSAT" } else { "GOON" }
+}
+
+test "the edit has the word that another tab added, and that tab is left with no lesson" {
+  tab = tab_on_hi_mom("HIM")
+  start_edit(tab, "HI MOM", "HI MUM")
+  other = open_tab("/?say=hi+mom")
+  teach(other, "SKI")
+  tab.click("Save")
+  expect target_shown(tab) == "HIMUM" and lesson_shown(tab) == "HIM SKI"
+  expect target_shown(other) == "HIMOM" and lesson_shown(other) == "" and has_no_history(other)
+}
+
+fn store_as_another_tab(tab: BrowserTab, progress: Progress, is_heard: Bool) {
+  tab.store(:local, "progress", json.encode(progress), is_heard: is_heard)
+}
+
+test "the edit is made to a save that this tab slept through" {
+  tab = tab_on_hi_mom("HIM")
+  start_edit(tab, "HI MOM", "HI MUM")
+  var newer = saved_in(tab)
+  newer.record(Lesson("HI MOM", ["HIM", "SKI"]))
+  newer.record(built_in()[0].coach)
+  store_as_another_tab(tab, newer, false)
+  tab.click("Save")
+  expect target_shown(tab) == "HIMUM" and lesson_shown(tab) == "HIM SKI" and has_no_history(tab)
+  expect saved_in(tab).by_target.keys() == ["HI MUM", "THE CAT SAT"]
+  expect text_of(tab, ".harvest") == "3 of 27"
+}
+
+test "the text stays if another tab has removed the sentence, or written the new wording" {
+  (is_removed, is_heard) = (each(false, true), each(false, true))
+  tab = tab_on_hi_mom("HIM")
+  write(tab, "GO ON")
+  start_edit(tab, "HI MOM", "hi mum")
+  var newer = saved_in(tab)
+  if is_removed { newer.forget("HI MOM") } else { newer.record(Lesson("HI MUM", ["GUM"])) }
+  store_as_another_tab(tab, newer, is_heard)
+  tab.press("enter")
+  expect_refusal(
+    tab,
+    "hi mum",
+    if is_removed {
+      "This sentence has been removed or edited in another tab."
+    } else {
+      "That sentence is already on the list."
+    },
+  )
+
+  expect saved_in(tab) == newer and target_shown(tab) == "GOON"
+  expect tab.is_focused("New wording for HI MOM")
+  tab.click("Cancel")
+  expect own_targets(tab) == if is_removed { "GO ON" } else { "HI MOM | GO ON | HI MUM" }
+}
+
+test "of two tabs that edit a sentence at once, the second is refused" {
+  tabs = [tab_on_hi_mom("HIM"), open_tab("/")]
+  start_edit(tabs[0], "HI MOM", "HI MUM")
+  start_edit(tabs[1], "HI MOM", "HI TOM")
+  for tab in tabs { tab.click("Save") }
+  expect_refusal(tabs[1], "HI TOM", "This sentence has been removed or edited in another tab.")
+  expect own_targets(tabs[1]) == "HI MUM" and lesson_shown(tabs[0]) == "HIM"
+}
+
+test "the edited sentence doesn't get the history of one that another tab removed" {
+  tab = tab_on_hi_mom("HIM")
+  write(tab, "HI MUM")
+  teach(tab, "HIM")
+  var newer = saved_in(tab)
+  newer.forget("HI MUM")
+  store_as_another_tab(tab, newer, false)
+  edit_to(tab, "HI MOM", "HI MUM")
+  expect tab.count(css("dialog")) == 0 and lesson_shown(tab) == "HIM" and has_no_history(tab)
+}
