@@ -1,9 +1,9 @@
 // Editing a sentence of one's own, on the page.
 import json
-import test_tabs { BrowserTab, css, open_tab, role, wait }
+import test_tabs { BrowserTab, css, open_blank_tab, open_tab, role, wait }
 import ./helpers {
-  card, edit_to, has_no_history, lesson_shown, own_targets, pick_up, saved_in, start_edit,
-  target_shown, teach, text_of, word_in_hand, write,
+  card, edit_to, has_no_history, is_in_window, lesson_shown, own_targets, pick_up, saved_in,
+  start_edit, target_shown, teach, text_of, word_in_hand, write,
 }
 import ./lesson { Lesson }
 import ./progress { Progress }
@@ -229,4 +229,124 @@ test "the edited sentence doesn't get the history of one that another tab remove
   store_as_another_tab(tab, newer, false)
   edit_to(tab, "HI MOM", "HI MUM")
   expect tab.count(css("dialog")) == 0 and lesson_shown(tab) == "HIM" and has_no_history(tab)
+}
+
+test "an edit that the browser won't save is refused, and can be made once it will" {
+  tab = tab_on_hi_mom("HIM")
+  saved = tab.stored(:local, "progress")
+  tab.set_storage_full(true)
+  edit_to(tab, "HI MOM", "HI MUM")
+  expect_refusal(tab, "HI MUM", "The browser wouldn't save the edit, so it hasn't been made.")
+  expect target_shown(tab) == "HIMOM" and lesson_shown(tab) == "HIM"
+  expect tab.stored(:local, "progress") == saved
+  tab.set_storage_full(false)
+  if each(false, true) {
+    tab.click("Save")
+    tab.reload()
+    expect target_shown(tab) == "HIMUM" and lesson_shown(tab) == "HIM"
+  } else {
+    tab.click("Close")
+    tab.click("Undo")
+    expect lesson_shown(tab) == "" and saved_in(tab).by_target.keys() == ["HI MOM"]
+  }
+}
+
+test "an edit that wasn't saved never erases what another tab saves" {
+  tab = tab_on_hi_mom("HIM")
+  var newer = saved_in(tab)
+  newer.record(built_in()[0].coach)
+  tab.set_storage_full(true)
+  edit_to(tab, "HI MOM", "HI MUM")
+  tab.set_storage_full(false)
+  store_as_another_tab(tab, newer, each(false, true))
+  tab.click("Save")
+  expect saved_in(tab).lesson("THE CAT SAT") == built_in()[0].coach
+  expect saved_in(tab).by_target.keys() == ["HI MUM", "THE CAT SAT"] and lesson_shown(tab) == "HIM"
+}
+
+test "Edit works from the keyboard, and an edit that ends goes back to its button" {
+  tab = tab_on_hi_mom("HIM")
+  tab.click("Targets")
+  tab.focus(css(".own a"))
+  tab.press("tab")
+  for keys in [["enter"], ["x", "tab", "tab", "enter"]] {
+    tab.press("enter")
+    expect tab.is_focused("New wording for HI MOM")
+    for key in keys { tab.press(key) }
+    expect own_targets(tab) == "HI MOM" and tab.is_focused("Edit HI MOM")
+  }
+
+  for key in ["enter", "s", "escape"] { tab.press(key) }
+  expect tab.count(css("dialog")) == 0 and saved_in(tab).by_target.keys() == ["HI MOM"]
+  tab.click("Targets")
+  tab.focus("Edit HI MOM")
+  for key in ["enter", "s", "enter"] { tab.press(key) }
+  expect target_shown(tab) == "HIMOMS" and lesson_shown(tab) == "HIM"
+}
+
+test "Edit on a second sentence drops what was typed for the first" {
+  tab = tab_on_hi_mom("")
+  write(tab, "GO ON")
+  start_edit(tab, "HI MOM", "HI MUM")
+  tab.click("Edit GO ON")
+  expect own_targets(tab) == "HI MOM" and tab.value(css(".editor input")) == "GO ON"
+  expect tab.is_focused("New wording for GO ON")
+}
+
+fn phone_tab() -> BrowserTab {
+  tab = open_blank_tab()
+  tab.add_touch_screen()
+  tab.resize(375, 667)
+  tab.visit("/")
+  tab
+}
+
+// The dialog scrolls, so it can hide what's within the window.
+fn expect_editor_in_view(tab: BrowserTab) {
+  (dialog, editor) = (tab.bounding_box(css(".picker")), tab.bounding_box(css(".editor")))
+  expect editor.y >= dialog.y and editor.y + editor.height <= dialog.y + dialog.height
+  for part in [css(".editor input"), "Save", "Cancel"] {
+    expect is_in_window(tab, part, 375.0, 667.0)
+  }
+
+  for part in ["html", ".picker", ".editor"] { expect not tab.overflows_horizontally(css(part)) }
+}
+
+test "Edit works by touch on a phone, with its buttons and any problem in view" {
+  set_time_limit(120s)
+  sentence = each("I THINK THEREFORE I AM", "O".repeat(24))
+  tab = phone_tab()
+  write(tab, sentence)
+  tab.tap("Targets")
+  tab.tap("Edit {sentence}")
+  expect_editor_in_view(tab)
+  tab.type("New wording for {sentence}", "HI MOM")
+  tab.tap("Close")
+  expect saved_in(tab).by_target.keys() == [sentence]
+
+  tab.tap("Targets")
+  expect own_targets(tab) == sentence
+  tab.tap("Edit {sentence}")
+  tab.type("New wording for {sentence}", "route 66")
+  tab.tap("Save")
+  expect_refusal(tab, "route 66", "The typewriter has only the letters A to Z and a space bar.")
+  expect_editor_in_view(tab)
+  tab.type("New wording for {sentence}", "HI MOM")
+  tab.tap("Save")
+  expect target_shown(tab) == "HIMOM" and saved_in(tab).by_target.keys() == ["HI MOM"]
+}
+
+test "the text box keeps the focus and stays in view when another tab removes its sentence" {
+  set_time_limit(120s)
+  var progress = Progress {}
+  for size in 1..=12 { progress.keep_target("O".repeat(size)) }
+  tab = phone_tab()
+  store_as_another_tab(tab, progress, true)
+  start_edit(tab, "O", "OH")
+  progress.forget("O")
+  store_as_another_tab(tab, progress, true)
+  expect tab.is_focused("New wording for O")
+  expect_editor_in_view(tab)
+  tab.tap("Cancel")
+  expect tab.is_focused(css(".targets"))
 }

@@ -7,7 +7,7 @@ import ./lesson { Lesson }
 import ./pairs { Pair, pairs_of }
 import ./progress { Progress }
 import ./puzzle { Puzzle, built_in }
-import ./rewording
+import ./rewording { EditRefusal }
 import ./shelves { Filter }
 import ./targets { Refusal, puzzle_for }
 
@@ -140,7 +140,17 @@ pub fn keep_target(sentence: Str) { @saved.change(it => it.keep_target(sentence)
 
 // Makes the edit to the newest save, or fails and changes nothing.
 pub fn reword(sentence: Str, reworded: Puzzle) {
-  @saved.change(it => rewording.reword(edit it, sentence, reworded))
+  before = @saved.change(it => {
+    newest = copy it
+    rewording.reword(edit it, sentence, reworded)
+    newest
+  })
+
+  // A reload would undo it, and leave the page at the new address with no words.
+  if @saved.has_failed {
+    @saved.change(it => it = copy before)
+    fail EditRefusal.not_saved
+  }
 
   // A tab that has been frozen may have steps for an earlier sentence with the new wording.
   @histories.swap_remove(reworded.target())

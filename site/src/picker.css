@@ -48,6 +48,7 @@ p { margin: 8px 0 0; color: var(--faint); font-size: 0.875rem }
   grid-column: 1 / -1;
   flex-wrap: wrap;
   justify-content: end;
+  scroll-margin: 12px;
   padding: 10px 12px;
   border: 1px solid var(--ink);
   border-radius: 10px;

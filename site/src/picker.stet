@@ -8,19 +8,15 @@ import ./wording { one_in }
 
 pub fn address_of(target: Str) -> Href { "?say={target}" }
 
+// A sentence of one's own, and its place among them.
+data Row { place: Int, sentence: Text }
+
 pub view Picker(on.close) {
-  var editing: Text? = none
+  var editing: Row? = none
 
   live own_targets = game.progress.by_target.keys().filter(target => {
     not game.built_in_puzzles.any(puzzle => puzzle.target() == target)
   })
-
-  // The text box stays, with what's been typed, even if another tab takes its sentence away.
-  live rows = if @editing is some(sentence) and not @own_targets.has(sentence) {
-    @own_targets + [sentence]
-  } else {
-    @own_targets
-  }
 
   fn stop_editing(sentence: Str) {
     Window.focus(edit_button_id(sentence))
@@ -40,16 +36,26 @@ pub view Picker(on.close) {
           <Bunch earned={game.progress.bananas(puzzle)}/>
         </TargetLink>
       }
-      for target in @rows {
-        if @editing == target {
+      for place, target in listed(@own_targets, @editing) key target {
+        if @editing?.sentence == target {
           <Editor sentence={target} on.save={on.close()} on.stop={stop_editing(target)}/>
         } else {
-          <OwnCard sentence={target} on.follow={on.close()} on.reword={@editing = target}/>
+          <OwnCard sentence={target} on.follow={on.close()} on.reword={@editing = Row { place, sentence: target }}/>
         }
       }
     </div>
     <OwnTarget on.accept={on.close()}/>
   </dialog.Dialog>
+}
+
+// The text box stays where it is, with what's been typed, even if another tab takes its sentence.
+fn listed(own_targets: [Text], editing: Row?) -> List<Text> {
+  var sentences: List<Text> = own_targets
+  if editing is some(row) and not sentences.has(row.sentence) {
+    sentences.insert(min(row.place, sentences.size), row.sentence)
+  }
+
+  sentences
 }
 
 view OwnCard(sentence: Str, on.follow, on.reword) {
@@ -78,6 +84,13 @@ view Editor(sentence: Str, on.save, on.stop) {
   var written: Text = sentence
   var problem: Text? = none
 
+  // The focus only brings the text box into view, and not the buttons or the problem below it.
+  task stay_in_view {
+    restart on @problem
+
+    Window.scroll_into_view("editor")
+  }
+
   fn submit() {
     puzzle = puzzle_for(@written) catch refusal {
       @problem = refusal.message()
@@ -100,7 +113,7 @@ view Editor(sentence: Str, on.save, on.stop) {
     on.save()
   }
 
-  <form class="editor" on.submit={submit()}>
+  <form id="editor" class="editor" on.submit={submit()}>
     <label>
       "New wording for {sentence}"
       <input autofocus autocomplete="off" value={edit @written} on.input={@problem = none}/>

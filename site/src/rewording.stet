@@ -3,12 +3,13 @@ import ./lesson { Lesson }
 import ./progress { Notes, Progress }
 import ./puzzle { Puzzle, built_in }
 
-pub type EditRefusal = gone | taken
+pub type EditRefusal = gone | taken | not_saved
 
 pub fn EditRefusal.message(self) -> Str {
   match self {
     :gone => "This sentence has been removed or edited in another tab."
     :taken => "That sentence is already on the list."
+    :not_saved => "The browser wouldn't save the edit, so it hasn't been made."
   }
 }
 
