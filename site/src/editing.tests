@@ -77,6 +77,18 @@ test "a lesson that now beats the best one becomes the best" {
   expect lesson_shown(tab) == "HIM SKI MOO ROOM MUD HUM HID GUM"
 }
 
+test "a practice word that's in the new wording is taken out for good, and the page says so" {
+  tab = tab_on_hi_mom(with_kiwi)
+  edit_to(tab, "HI MOM", "HI MUM")
+  expect tab.count(css(".toast")) == 0
+  edit_to(tab, "HI MUM", "HI MUD")
+  rest = "HIM SKI MOO ROOM HUM HID KIWI"
+  expect target_shown(tab) == "HIMUD" and lesson_shown(tab) == rest
+  expect tab.has_text(css(".toast"), "Your lesson has lost MUD. Your best lesson has lost MUD.")
+  edit_to(tab, "HI MUD", "HI MOM")
+  expect lesson_shown(tab) == rest and not tab.is_visible("Restore my best")
+}
+
 test "a refused edit, Cancel and the same wording all leave the save and the history" {
   tab = tab_on_hi_mom("HIM")
   saved = tab.stored(:local, "progress")

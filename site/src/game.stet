@@ -7,7 +7,7 @@ import ./lesson { Lesson }
 import ./pairs { Pair, pairs_of }
 import ./progress { Progress }
 import ./puzzle { Puzzle, built_in }
-import ./rewording { EditRefusal }
+import ./rewording { EditRefusal, note_of_lost_words }
 import ./shelves { Filter }
 import ./targets { Refusal, puzzle_for }
 
@@ -155,6 +155,10 @@ pub fn reword(sentence: Str, reworded: Puzzle) {
   // A tab that has been frozen may have steps for an earlier sentence with the new wording.
   @histories.swap_remove(reworded.target())
   drop_old_histories()
+
+  if note_of_lost_words(before, sentence, reworded.target()) is some(note) {
+    toasts.show(note, duration: 15s)
+  }
 }
 
 pub fn forget(sentence: Str) {

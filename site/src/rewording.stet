@@ -1,5 +1,5 @@
 // Gives a sentence of one's own a new wording, and brings its lessons along.
-import ./lesson { Lesson }
+import ./lesson { Lesson, words_of }
 import ./progress { Notes, Progress }
 import ./puzzle { Puzzle, built_in }
 
@@ -34,6 +34,21 @@ pub fn reword(edit progress: Progress, sentence: Str, puzzle: Puzzle) fails Edit
 
   progress.by_target = renamed
   progress.record(lesson)
+}
+
+// Says which practice words an edit takes out of the lessons, if it takes any.
+pub fn note_of_lost_words(before: Progress, sentence: Str, wording: Str) -> Text? {
+  forbidden = words_of(wording)
+  var losses = ""
+  for (name, lesson) in [
+    ("lesson", before.lesson(sentence)),
+    ("best lesson", before.best_lesson(sentence)),
+  ] {
+    lost = lesson.words.filter(word => forbidden.has(word))
+    if not lost.is_empty() { losses.add(" Your {name} has lost {lost.join(" and ")}.") }
+  }
+
+  if losses.is_empty() { none } else { "A target's own words are forbidden.{losses}" }
 }
 
 // A built-in target is on the list even before the save has anything for it.

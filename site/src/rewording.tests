@@ -1,4 +1,3 @@
-import ./lesson { words_of }
 import ./targets { puzzle_for }
 
 const with_kiwi = "HIM SKI MOO ROOM MUD HUM HID KIWI"
@@ -43,6 +42,20 @@ test "the lesson becomes the best only if it beats it under the new wording" {
 test "a word of the new wording leaves both lessons" {
   rest = "HIM SKI MOO ROOM HUM HID KIWI"
   expect reworded(notes_of("MUD HIM", with_kiwi), "HI MUD") == notes_of("HIM", rest)
+}
+
+test "the note names the words that each lesson loses" {
+  before = progress_with(notes_of("GUM HIM", with_kiwi))
+  for (wording, losses) in [
+    ("HI GUM", "Your lesson has lost GUM."),
+    ("KIWI MUD", "Your best lesson has lost MUD and KIWI."),
+    ("HI HIM", "Your lesson has lost HIM. Your best lesson has lost HIM."),
+  ] {
+    expect note_of_lost_words(before, "HI MOM", wording)
+      == "A target's own words are forbidden. {losses}"
+  }
+
+  expect note_of_lost_words(before, "HI MOM", "HI GUMS") is none
 }
 
 test "a best lesson that has lost a word gives way to a full one" {
