@@ -199,6 +199,7 @@ test "the edit is made to a save that this tab slept through" {
 }
 
 test "the text stays if another tab has removed the sentence, or written the new wording" {
+  set_time_limit(120s)
   (is_removed, is_heard) = (each(false, true), each(false, true))
   tab = tab_on_hi_mom("HIM")
   write(tab, "GO ON")

@@ -3,7 +3,7 @@ import big { Nat }
 import json
 import random
 import test_tabs { BrowserTab, css, open_tab }
-import ./helpers { card, lesson_shown, pick_up, teach, text_of, width_shown }
+import ./helpers { card, edit_to, lesson_shown, pick_up, saved_in, teach, text_of, width_shown }
 import ./progress { Notes, Progress }
 import ./puzzle { built_in }
 import ./targets { puzzle_for }
@@ -307,5 +307,42 @@ test "forecasts, swaps and undos agree with the model" {
     tab.click("Undo")
     expect lesson_shown(tab) == words.join(" ")
     expect_odds(tab, target, words)
+  }
+}
+
+fn model_is_solution(target: Str, words: [Text]) -> Bool {
+  words.size == 8 and model_missing_count(target, words) == 0
+}
+
+fn model_edit(notes: Notes, wording: Str) -> Notes {
+  words = notes.words.filter(word => not " {wording} ".contains(" {word} "))
+  best_words = notes.best_words.filter(word => not " {wording} ".contains(" {word} "))
+  is_best = model_is_solution(wording, words)
+    and (not model_is_solution(wording, best_words)
+      or model_verdict(wording, words, best_words) == "better")
+  Notes { words, best_words: if is_best { words } else { best_words } }
+}
+
+// GUM suits HI MUM better and KIWI suits HI MOM, and the later wordings take words away.
+test "after each of a run of edits, the save, the page and the hint are the new wording's" {
+  set_time_limit(120s)
+  shared: List<Text> = ["HIM", "SKI", "MOO", "ROOM", "MUD", "HUM", "HID"]
+  var sentence = "HI MOM", notes = Notes { words: shared + ["GUM"], best_words: shared + ["KIWI"] }
+  var progress = Progress {}
+  progress.by_target[sentence] = notes
+  tab = open_tab("/?say=hi+mom")
+  tab.store(:local, "progress", json.encode(progress))
+  tab.click("Ask the old coach")
+
+  for wording in ["HI TOM", "HI MUM", "MOM HI", "HI GUM", "THORNIGHT CLOUDEER SWAMP", "HID HIM"] {
+    edit_to(tab, sentence, wording.lower_ascii())
+    (sentence, notes) = (wording, model_edit(notes, wording))
+    expect saved_in(tab).by_target.keys() == [wording] and saved_in(tab).by_target[wording] == notes
+    expect_page(tab, wording, notes.words, puzzle_for(wording).coach.words)
+
+    fresh = open_tab(tab.address())
+    for asking in [tab, fresh] { asking.click("Ask the old coach") }
+    expect text_of(tab, ".advice") != "" and text_of(tab, ".advice") == text_of(fresh, ".advice")
+    fresh.close()
   }
 }
