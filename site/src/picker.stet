@@ -40,7 +40,11 @@ pub view Picker(on.close) {
         if @editing?.sentence == target {
           <Editor sentence={target} on.save={on.close()} on.stop={stop_editing(target)}/>
         } else {
-          <OwnCard sentence={target} on.follow={on.close()} on.reword={@editing = Row { place, sentence: target }}/>
+          <OwnCard
+            sentence={target}
+            on.follow={on.close()}
+            on.reword={@editing = Row { place, sentence: target }}
+          />
         }
       }
     </div>
