@@ -363,3 +363,19 @@ test "the text box keeps the focus and stays in view when another tab removes it
   tab.tap("Cancel")
   expect tab.is_focused(css(".targets"))
 }
+
+test "a double click on Edit or Cancel doesn't also press what takes its place" {
+  set_time_limit(120s)
+  tab = open_tab("/")
+  for sentence in ["HI MON", "HI MOM", "GO ON"] { write(tab, sentence) }
+  tab.resize(each(375, 1280), 800)
+  tab.click("Targets")
+  for sentence in ["HI MON", "HI MOM", "GO ON"] {
+    tab.double_click("Edit {sentence}")
+    expect tab.value("New wording for {sentence}") == sentence
+    wait(1s)
+    tab.double_click("Cancel")
+    expect own_targets(tab) == "HI MON | HI MOM | GO ON" and target_shown(tab) == "GOON"
+    wait(1s)
+  }
+}
