@@ -56,9 +56,10 @@ It's written in Stet, whose pages are experimental, and it has been tried only i
 ## Editing a sentence
 
 - In Targets, each sentence of your own has Edit beside Remove. It shows the sentence in a text box,
-  one at a time. Save or Enter makes the edit. Cancel, or closing Targets, changes nothing.
+  one at a time. Save or Enter makes the edit. Cancel, or closing Targets, as Escape does, changes
+  nothing.
 - The text is tidied and checked like a new sentence. If it tidies to the same sentence, the edit
-  just ends, and Targets stays open and the history is kept.
+  just ends. Targets stays open, and the history is kept.
 - The new wording takes the old one's place on the list, and the page plays it, with fresh pages. If
   the page was playing the old wording, the new address replaces the old one, so Back skips it.
 - The lesson and the best lesson come along, in their order, and are judged by the new wording. If
@@ -168,6 +169,17 @@ below, a proof is about calls that return, and doesn't rule out a panic or an en
   removal is made to the newest save, so that another tab's work is kept, that only your own
   sentences have the button, and the move to THE CAT SAT.
 
+**An edit is made whole or not at all, and changes no other target.**
+- Proved: the new wording takes the old one's place on the list. Each lesson keeps its words in
+  order, apart from the new wording's own, and the lesson becomes the best just when it beats it
+  under the new wording. Every other target keeps both of its lessons, its bananas and its place.
+  Rewording is refused just when the sentence isn't in the progress, or the new wording is already
+  there or is found among the built-in targets, and then it changes nothing.
+- Only tested: finding a wording among the built-in targets, that the edit is made to the newest
+  save and survives a reload, taking it back if the browser won't save it, the histories, the note
+  of lost words, the keyboard and touch, and that the odds, arrows and hints then shown are the new
+  wording's.
+
 **A save that can't be read gets a notice.** That's only tested.
 
 **The pages show the hits and near misses.**
@@ -179,7 +191,8 @@ below, a proof is about calls that return, and doesn't rule out a panic or an en
 
 **What the page draws** is only tested. The page tests read back its figures and compare them with
 ones worked out by hand. model.tests also compares the steps, missing pairs, fraction, wait, arrows,
-bananas and swaps with a plain model of the spec, for each built-in target and for some extreme ones.
+bananas and swaps with a plain model of the spec, for each built-in target and for some extreme ones,
+and the save and the page after each of a run of edits.
 
 ## Choices where the brief is silent
 
@@ -213,7 +226,7 @@ It's all in site/src. The files in the first three rows have no vars or views.
 | For | Files |
 |-|-|
 | The rules | pairs, habits, fraction, odds, lesson, word_list, puzzle, monkey |
-| The game round them | search, cover, targets, advice, swaps, progress, history, proofreading, manuscript, waiting |
+| The game round them | search, cover, targets, advice, swaps, progress, history, rewording, proofreading, manuscript, waiting |
 | What to show | route, shelves, meter, point, web_layout, wording, remarks |
 | The state | game, typing |
 | The views | app, target_keys, tray, word_bank, word_card, web, scoreboard, typing_room, paper, picker, help, drawings |
