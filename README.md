@@ -81,21 +81,23 @@ The ticket left these open:
 
 ## The rules, and how each is kept
 
-The proofs stop at the values that the page is given. Nothing is proved about what it draws, or
-about game.stet and typing.stet handing the right lesson to the rules. Unless it says otherwise
-below, a proof is about calls that return, and doesn't rule out a panic or an endless loop.
+The proofs are about the game's rules. Three things are only tested, for every rule below: what the
+page draws, that each control uses the right rule on the right lesson, and that a change gets saved
+in the browser (REVIEWS.md has a case where it doesn't). Unless it says otherwise, a proof shows
+that an answer is right, and doesn't rule out a crash or an endless loop.
 
 **Each next-letter chance comes exactly from the pair counts, starts and ends included.**
 - Proved: a chance is the number of times that the pair was practiced, out of all the pairs that
-  begin with the same key. The web's list has one arrow for each habit and each pair of the target,
-  and no other, each with the right chance and role. A harmless pair can't change the odds.
+  begin with the same key. The web has one arrow for each pair that was practiced or is in the
+  target, and no other. Each has the right chance, and is rightly called wanted, missing, a wrong
+  turn or harmless. Practicing a harmless pair can't change the odds.
 - Only tested: that a thicker arrow is a likelier step, and where it runs.
 
 **The monkey types by those chances.**
 - Proved: each try is typed by the habits of the whole lesson, has as many words as the target, and
   uses only practiced pairs. Each key is one draw from a list that has just the pair counts of the
   key before, and no draw or try is thrown away. A monkey with a practice word always has a next
-  key, so typing a try never panics. It never scores a hit on a target that's called impossible.
+  key, so typing a try never crashes. It never scores a hit on a target that's called impossible.
 - Only tested: that the draws are even and independent, so that steps and whole sentences turn up as
   often as their odds say, and that each run has a new seed. Only chance ends a word, so there's no
   proof that a try ends.
@@ -113,8 +115,9 @@ below, a proof is about calls that return, and doesn't rule out a panic or an en
 - Proved: before it's rounded, the wait is exactly the average number of tries at 100,000 a second,
   in the largest unit of which there's at least one. It's under a minute just when it's below 60
   seconds, and a target is a long shot just when its coach's wait is an hour or more.
-- Only tested: how long each unit is, the rounding and the wording, and that the page passes the
-  lesson on screen. A slow device may type more slowly, and then takes longer.
+- Only tested: how long each unit is, the rounding and the wording.
+- Neither proved nor tested: that the monkey keeps up that speed. It was measured at about 86,000
+  tries a second, and 5,000 in a background tab, so the real wait is longer.
 
 **A lesson has at most eight different words from the list, and none of the target's own.**
 - Proved: that holds of every lesson, including one that's read from a save, and the target's words
@@ -124,24 +127,25 @@ below, a proof is about calls that return, and doesn't rule out a panic or an en
 - Only tested: the order of the words on offer, and searching them.
 
 **Every target can be made possible within eight words.**
-- Checked whenever a puzzle is made, and it's proved that there's no puzzle without eight allowed
-  words that teach all of its pairs, and that any such eight make one. It's also proved that a
-  written sentence is either refused or gets a puzzle for its own tidied text, that a pair is called
-  unteachable only if no allowed word has it, and that "No eight words on the list can teach it" is
-  said only when that's true.
-- Checked on every call: that the words which the exhaustive search finds do make a puzzle.
-- Only tested: that the nine built-in targets pass the check, and tidying a sentence. The search for
-  good odds isn't proved or exhaustive, so the old coach's lesson may not be the best there is.
+- Checked on every call: before a target is played, that the old coach has eight allowed words that
+  make it possible.
+- Proved: no target gets round that check, and any eight such words pass it. A sentence that's
+  accepted is played as it was tidied. A pair is called unteachable only if no allowed word has it,
+  and "No eight words on the list can teach it" is said only when that's true.
+- Only tested: that the nine built-in targets pass the check, tidying a sentence, and refusing one
+  for its length or its characters. The coach's lesson may not be the best there is.
 
 **Bananas are earned against the coach's real odds, and are kept.**
-- Proved: a puzzle's par is its coach's odds. A lesson earns one banana just when it has eight words
-  and makes the target possible, two when it also has a tenth of the coach's chance, and three when
-  it has half. Recording a lesson keeps it exactly, leaves other targets alone, and replaces the best
-  one only with a better one, which never earns fewer bananas. A target's bananas are those of its
-  best lesson. A change is refused just when the saved lesson isn't the one that it was made from. A
-  hint does just what it says: it brings in one of the coach's words, and drops none of them.
-- Only tested: the browser's storage, that every control saves by those rules, the total of bananas,
-  and that eight hints at most lead to a lesson as good as the coach's.
+- Proved: a lesson earns one banana just when it has eight words and makes the target possible, two
+  when it also has a tenth of the coach's exact chance, and three when it has half.
+- Proved: a target's bananas are those of its best lesson. A lesson *beats* the best one, and takes
+  its place, just when it earns a banana and the best one earns none or has lower odds. So a lesson
+  of fewer than eight words never becomes the best, however good its odds.
+- Proved: a change to a lesson is recorded exactly, costs no banana and leaves other targets alone.
+  It's refused just when the saved lesson isn't the one that it was made from. A hint brings in one
+  of the coach's words, and drops none of them.
+- Only tested: the total of bananas, and that eight hints at most lead to a lesson as good as the
+  coach's.
 
 **A swap gives what was forecast, and no other swap of that word beats the best.**
 - Proved: a word that the lesson could take has one swap for each card, with the new word in that
@@ -154,17 +158,17 @@ below, a proof is about calls that return, and doesn't rule out a panic or an en
 **Undo and Redo are exact, and lose nothing that was earned.**
 - Proved: undoing a step that was just made gives the lesson before it, in its order. At any depth,
   an undo and then a redo end where they began, and so do a redo and then an undo. No step, undo or
-  redo touches another target, worsens a best lesson or costs a banana. A new step leaves nothing to
-  redo. An undo or a redo is made just when there's one to make and the save still has what this tab
-  left for that target, so it never overwrites a different lesson or brings back a sentence.
+  redo touches another target, costs a banana, or replaces the best lesson with one that doesn't beat
+  it. A new step leaves nothing to redo. An undo or a redo is made just when there's one to make and
+  the target's saved lessons are as this tab left them. So it never overwrites a different lesson or
+  brings back a sentence.
 - Only tested: that a run of undos goes back through the steps in order, for 1,000 of them, that each
   control makes one step, that a history is forgotten when it should be, and the keys.
 
 **Removing a sentence changes no other target.**
-- Proved: forgetting a sentence takes it and both of its lessons out of the progress, and every other
-  target keeps its lesson, its best lesson, its bananas and its place. Removing it unasked succeeds
-  just when neither lesson has a word, and otherwise changes nothing. The page calls `game.forget`,
-  which removes a sentence whatever it has, only after a yes.
+- Proved: the sentence and both of its lessons are forgotten, and every other target keeps its
+  lesson, its best lesson, its bananas and its place. It goes without a question just when neither
+  lesson has a word. Otherwise nothing changes until the player says yes.
 - Only tested: that the question and the removal are about the sentence that was pressed, that the
   removal is made to the newest save, so that another tab's work is kept, that only your own
   sentences have the button, and the move to THE CAT SAT.
@@ -173,12 +177,13 @@ below, a proof is about calls that return, and doesn't rule out a panic or an en
 - Proved: the new wording takes the old one's place on the list. Each lesson keeps its words in
   order, apart from the new wording's own, and the lesson becomes the best just when it beats it
   under the new wording. Every other target keeps both of its lessons, its bananas and its place.
-  Rewording is refused just when the sentence isn't in the progress, or the new wording is already
-  there or is found among the built-in targets, and then it changes nothing.
-- Only tested: finding a wording among the built-in targets, that the edit is made to the newest
+  The rules refuse an edit just when the sentence has gone or the new wording is taken, and then
+  nothing changes.
+- Only tested: that a built-in target's wording counts as taken, that the edit is made to the newest
   save and survives a reload, taking it back if the browser won't save it, the histories, the note
   of lost words, the keyboard and touch, and that the odds, arrows and hints then shown are the new
   wording's.
+- Not promised: the edited sentence's own bananas. The new wording may earn fewer, or none.
 
 **A save that can't be read gets a notice.** That's only tested.
 
@@ -189,10 +194,10 @@ below, a proof is about calls that return, and doesn't rule out a panic or an en
 - Only tested: that those calls are the closest, which keys of a near miss are highlighted, stopping
   and starting, and that the pages start over when the lesson changes.
 
-**What the page draws** is only tested. The page tests read back its figures and compare them with
-ones worked out by hand. model.tests also compares the steps, missing pairs, fraction, wait, arrows,
-bananas and swaps with a plain model of the spec, for each built-in target and for some extreme ones,
-and the save and the page after each of a run of edits.
+**How the page is tested.** Tests read back its figures and compare them with ones worked out by
+hand. model.tests also compares the steps, missing pairs, fraction, wait, arrows, bananas and swaps
+with a plain model of the spec, for each built-in target and for some extreme ones, and the save and
+the page after each of a run of edits.
 
 ## Choices where the brief is silent
 
