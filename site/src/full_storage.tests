@@ -1,6 +1,10 @@
 // A change that the page shows is either saved, or the page says that it isn't.
-import test_tabs { BrowserTab, css, open_tab }
+import json
+import random
+import test_tabs { BrowserTab, css, open_tab, wait }
 import ./helpers { edit_to, lesson_shown, saved_in, teach, write }
+import ./lesson { Lesson }
+import ./word_list { all_words }
 
 with test_tabs
 
@@ -53,4 +57,81 @@ test "the notice comes back after Dismiss, and a lesson that another tab saved w
   teach(tab, "KIWI")
   tab.reload()
   expect lesson_shown(tab) == "HIM MUD KIWI"
+}
+
+type Move = add_word | write_sentence | remove_sentence
+
+// Before a move, the storage fills or empties, and another tab may give a target a new lesson.
+data Turn { is_full: Bool, is_raced: Bool, move: Move }
+
+const targets: List<Text> = ["THE CAT SAT", "HI MOM", "GO ON"]
+
+fn words_saved(tab: BrowserTab) -> Map<Text, List<Text>> {
+  progress = saved_in(tab)
+  Map.of(progress.by_target.keys(), target => (copy target, progress.lesson(target).words))
+}
+
+test "each change is saved or said not to be, and only gives way, with a word, to another tab's" {
+  set_time_limit(120s)
+  var turns = List<Turn>(), rng = random.new(each(0..6))
+  for move in [Move.add_word, :add_word, :write_sentence, :remove_sentence] {
+    for is_full in [false, true, true] {
+      for is_raced in [false, true] { turns.push(Turn { is_full, is_raced, move }) }
+    }
+  }
+
+  rng.shuffle(edit turns)
+  tab = open_tab("/")
+  teach(tab, "BAT")
+
+  // `due` is what the save would hold if there had always been room.
+  var due = words_saved(tab), playing = targets[0]
+  for at, turn in turns {
+    tab.set_storage_full(turn.is_full)
+    var is_overruled = false
+    if turn.is_raced {
+      target = targets[rng.below(targets.size)]
+      is_overruled = due.get(target) != words_saved(tab).get(target)
+      due[target] = [all_words[100 + at]]
+      var newer = saved_in(tab)
+      newer.record(Lesson(target, due[target]))
+      tab.store(:local, "progress", json.encode(newer), is_heard: rng.below(2) == 0)
+    }
+
+    before = words_saved(tab)
+    sentence = targets[1 + rng.below(2)]
+    tab.click("Targets")
+    can_remove = tab.is_visible("Remove {sentence}")
+    if turn.move != :remove_sentence or not can_remove { tab.click("Close") }
+
+    var is_refused = false
+    match turn.move {
+      :add_word => {
+        is_refused = lesson_shown(tab) != (due.get(playing) else []).join(" ")
+        teach(tab, all_words[at])
+        if not is_refused { due.get_or_insert(playing, []).push(all_words[at]) }
+      }
+      :remove_sentence if can_remove => {
+        tab.click("Remove {sentence}")
+        if tab.count(css(".confirm")) > 0 { tab.click(css(".confirm button", text: "Remove")) }
+        tab.click("Close")
+        due.retain((target, _) => target != sentence)
+        if playing == sentence { playing = targets[0] }
+      }
+      else => {
+        write(tab, sentence)
+        _ = due.get_or_insert(sentence, [])
+        playing = sentence
+      }
+    }
+
+    is_saved = words_saved(tab) == due
+    expect is_saved or (turn.is_full and words_saved(tab) == before)
+    expect says_unsaved(tab) == not is_saved
+    expect lesson_shown(tab) == (due.get(playing) else []).join(" ")
+    expect (clashes_shown(tab) > 0) == (is_overruled or is_refused)
+
+    wait(20s)
+    if not is_saved { tab.click("Dismiss") }
+  }
 }
