@@ -79,12 +79,22 @@ The ticket left these open:
 - It's refused if the browser won't save it, since it wouldn't survive a reload.
 - Each refusal says why, keeps your text in the box and changes nothing.
 
+## When the browser won't save
+
+- A change that can't be saved stays on the page, and brings up "Your changes couldn't be saved on
+  this device.", even after Dismiss. The notice goes once everything is saved.
+- Once there's room, the tab's next change saves all of its work, beside what other tabs have saved.
+  It doesn't show their changes until it next tries to save.
+- If another tab has changed the same target, the saved one wins, with both of its lessons, and the
+  page names that target. A click that was made on the old lesson is refused.
+- If the save has been cleared or damaged in the meantime, the tab saves all that it has.
+
 ## The rules, and how each is kept
 
 The proofs are about the game's rules. Three things are only tested, for every rule below: what the
 page draws, that each control uses the right rule on the right lesson, and that a change gets saved
-in the browser (REVIEWS.md has a case where it doesn't). Unless it says otherwise, a proof shows
-that an answer is right, and doesn't rule out a crash or an endless loop.
+in the browser. Unless it says otherwise, a proof shows that an answer is right, and doesn't rule
+out a crash or an endless loop.
 
 **Each next-letter chance comes exactly from the pair counts, starts and ends included.**
 - Proved: a chance is the number of times that the pair was practiced, out of all the pairs that
@@ -185,6 +195,13 @@ that an answer is right, and doesn't rule out a crash or an endless loop.
   wording's.
 - Not promised: the edited sentence's own bananas. The new wording may earn fewer, or none.
 
+**A change that the page shows is either saved, or the page says that it isn't.**
+- Proved: when unsaved work is joined with a newer save, each target that another tab has changed is
+  as that tab left it, and every other is as this tab has it. The targets that are named as lost are
+  just those whose unsaved changes weren't kept.
+- Only tested: that the right saves are joined, the order of the sentences, and the notices. One test
+  draws runs of changes while the storage fills and empties and another tab saves.
+
 **A save that can't be read gets a notice.** That's only tested.
 
 **The pages show the hits and near misses.**
@@ -231,9 +248,9 @@ It's all in site/src. The files in the first three rows have no vars or views.
 | For | Files |
 |-|-|
 | The rules | pairs, habits, fraction, odds, lesson, word_list, puzzle, monkey |
-| The game round them | search, cover, targets, advice, swaps, progress, history, rewording, proofreading, manuscript, waiting |
+| The game round them | search, cover, targets, advice, swaps, progress, merging, history, rewording, proofreading, manuscript, waiting |
 | What to show | route, shelves, meter, point, web_layout, wording, remarks |
-| The state | game, typing |
+| The state | game, saving, typing |
 | The views | app, target_keys, tray, word_bank, word_card, web, scoreboard, typing_room, paper, picker, help, drawings |
 
 The page uses Stet's look, dialogs, toasts, tooltips, shortcuts, icons and extra/undo. It leaves out

@@ -2,7 +2,7 @@
 import json
 import random
 import test_tabs { BrowserTab, css, open_tab, wait }
-import ./helpers { edit_to, lesson_shown, saved_in, teach, write }
+import ./helpers { edit_to, has_no_history, lesson_shown, own_targets, saved_in, teach, write }
 import ./lesson { Lesson }
 import ./word_list { all_words }
 
@@ -59,6 +59,82 @@ test "the notice comes back after Dismiss, and a lesson that another tab saved w
   expect lesson_shown(tab) == "HIM MUD KIWI"
 }
 
+test "there's one notice, which stays until the work is saved" {
+  tab = tab_with_ski_unsaved()
+  teach(tab, "MOO MUD")
+  tab.set_storage_full(false)
+  wait(1m)
+  expect tab.count(css(".toast"), showing: notice) == 1
+  tab.click("Undo")
+  expect not says_unsaved(tab) and saved_in(tab).lesson("HI MOM").words == ["HIM", "SKI", "MOO"]
+}
+
+test "a target that isn't being played is named when its unsaved changes give way" {
+  tab = tab_with_ski_unsaved()
+  tab.back()
+  tab.set_storage_full(false)
+  teach(open_tab("/?say=hi+mom"), "MUD")
+  teach(tab, "BAT")
+  expect tab.has_text(css(".toast"), "so your unsaved changes to HI MOM are gone.")
+  expect saved_in(tab).lesson("THE CAT SAT").words == ["BAT"]
+  tab.forward()
+  expect lesson_shown(tab) == "HIM MUD" and has_no_history(tab)
+}
+
+test "a refused edit with nothing else unsaved leaves no notice" {
+  tab = open_tab("/")
+  write(tab, "HI MOM")
+  tab.set_storage_full(true)
+  edit_to(tab, "HI MOM", "HI MUM")
+  expect not says_unsaved(tab) and tab.count(css(".editor [role=alert]")) == 1
+}
+
+test "an edit takes unsaved words along, and one that's refused leaves them to be saved" {
+  tab = tab_with_ski_unsaved()
+  edit_to(tab, "HI MOM", "HI MUM")
+  expect says_unsaved(tab) and tab.count(css(".editor [role=alert]")) == 1
+  tab.set_storage_full(false)
+  teach(open_tab("/"), "BAT")
+  tab.click("Save")
+  expect not says_unsaved(tab) and saved_in(tab).by_target.keys() == ["HI MUM", "THE CAT SAT"]
+  expect saved_in(tab).lesson("HI MUM").words == ["HIM", "SKI"]
+}
+
+test "unsaved work outlasts a save that has been cleared or damaged" {
+  text = each(none, some("broken"))
+  tab = tab_with_ski_unsaved()
+  tab.set_storage_full(false)
+  tab.store(:local, "progress", text)
+  teach(tab, "MOO")
+  expect saved_in(tab).lesson("HI MOM").words == ["HIM", "SKI", "MOO"] and clashes_shown(tab) == 0
+  expect tab.stored(:local, "progress.unread") == text
+}
+
+test "two tabs that both have unsaved work both save it" {
+  (tab, other) = (tab_with_ski_unsaved(), open_tab("/"))
+  other.set_storage_full(true)
+  teach(other, "BAT")
+  expect says_unsaved(other)
+  for each_tab in [tab, other] { each_tab.set_storage_full(false) }
+  teach(tab, "MOO")
+  teach(other, "CAKE")
+  expect saved_in(tab).lesson("HI MOM").words == ["HIM", "SKI", "MOO"]
+  expect saved_in(tab).lesson("THE CAT SAT").words == ["BAT", "CAKE"]
+}
+
+test "an unsaved sentence goes last, and one that another tab has edited keeps its place" {
+  tab = open_tab("/")
+  for sentence in ["HI MOM", "GO ON"] { write(tab, sentence) }
+  tab.set_storage_full(true)
+  write(tab, "HI TOM")
+  tab.set_storage_full(false)
+  edit_to(open_tab("/"), "HI MOM", "HI MUM")
+  teach(tab, "HIM")
+  tab.reload()
+  tab.click("Targets")
+  expect own_targets(tab) == "HI MUM | GO ON | HI TOM"
+}
+
 type Move = add_word | write_sentence | remove_sentence
 
 // Before a move, the storage fills or empties, and another tab may give a target a new lesson.
@@ -108,8 +184,9 @@ test "each change is saved or said not to be, and only gives way, with a word, t
     match turn.move {
       :add_word => {
         is_refused = lesson_shown(tab) != (due.get(playing) else []).join(" ")
-        teach(tab, all_words[at])
-        if not is_refused { due.get_or_insert(playing, []).push(all_words[at]) }
+        word = all_words[200 + at]
+        teach(tab, word)
+        if not is_refused { due.get_or_insert(playing, []).push(word) }
       }
       :remove_sentence if can_remove => {
         tab.click("Remove {sentence}")

@@ -1,13 +1,12 @@
 // The puzzle that's being played, and the lesson that the player has chosen for it.
 import router
-import storage
 import widgets/toasts
 import ./history { Direction, History }
 import ./lesson { Lesson }
 import ./pairs { Pair, pairs_of }
-import ./progress { Progress }
 import ./puzzle { Puzzle, built_in }
 import ./rewording { EditRefusal, note_of_lost_words }
+import ./saving { saved_progress }
 import ./shelves { Filter }
 import ./targets { Refusal, puzzle_for }
 
@@ -27,7 +26,7 @@ fn open(written: Str) -> (Puzzle, Refusal?) {
 pub live target: Text = @puzzle.target()
 pub live route = pairs_of(@target)
 
-live saved = storage.slot("progress", Progress {}, on.outside_change: drop_old_histories())
+live saved = saved_progress(on.outside_change: drop_old_histories())
 pub live progress = @saved.value
 pub live is_save_unreadable = @saved.is_unreadable
 pub live best_lesson = @progress.best_lesson(@target)
@@ -122,11 +121,12 @@ pub fn go(direction: Direction) {
 }
 
 // There's no history to keep if the change was refused. A tab that has been frozen may be showing
-// an old lesson, and trying to change it brings it up to date.
+// an old lesson, and trying to change it brings it up to date. If that has cost it unsaved changes,
+// the player has been told already.
 fn keep_history(after_change: History?) {
   if after_change is some(history) {
     @histories[history.target] = history
-  } else {
+  } else if not @saved.overruled.has(@target) {
     toasts.show("The lesson had been changed in another tab. Here it is as it stands.")
   }
 }
@@ -148,7 +148,7 @@ pub fn reword(sentence: Str, reworded: Puzzle) {
 
   // A reload would undo it, and leave the page at the new address with no words.
   if @saved.has_failed {
-    @saved.change(it => it = copy before)
+    @saved.take_back(before)
     fail EditRefusal.not_saved
   }
 
