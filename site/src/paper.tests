@@ -1,6 +1,9 @@
 // What's shown of the monkey's typing.
 import test_tabs { BrowserTab, css, open_tab, wait }
 import ./helpers { teach, text_of, write }
+import ./lesson { Lesson }
+import ./masking { masked_words }
+import ./search { propose_words }
 
 with test_tabs
 
@@ -54,4 +57,27 @@ test "the coach's lesson for I THINK THEREFORE I AM shows no slur, and hides no 
   }
 
   for word in ["*****", "THIN", "INK", "THINK", "CHIN"] { expect seen.has(word) }
+}
+
+test "a listed word is all stars, in a near miss or any other try, unless it's the target's" {
+  set_time_limit(120s)
+  word = masked_words[9 * each(0..masked_words.size / 9)]
+  lesson = Lesson(word, propose_words(word, 20))
+  for target in [word, word[..word.size - 1], "THE {word}", "MY MY MY"] {
+    tab = open_tab("/?say={target}", browser: target)
+    teach(tab, Lesson(target, lesson.words).words.join(" "))
+    is_own = target.words().list().has(word)
+    due: Text = if is_own { word } else { "*".repeat(word.size) }
+    var has_appeared = false
+    for _ in 0..20 {
+      typed = type_page(tab).join(" ").words().list().map(shown => copy shown)
+      seen = words_shown(tab)
+      expect masked_words.all(listed => not seen.has(listed) or target.words().list().has(listed))
+      has_appeared = typed.has(due)
+      if has_appeared { break }
+    }
+
+    expect has_appeared
+    tab.close()
+  }
 }
