@@ -27,6 +27,8 @@ It's written in Stet, whose pages are experimental, and it has been tried only i
   refused for its odds.
 - The word list is fixed, and a sentence that no eight of its words can teach is refused. HAPPY
   BIRTHDAY TO YOU is one.
+- The list of words to mask can't be complete. It's short and in English, and the monkey can still
+  type a rude word that isn't on it, or one inside a longer word.
 - A browser that's killed can lose its last minute of saves, and of two tabs that save in the same
   instant, one may lose.
 - A tab that sleeps while another changes a lesson and then puts it back exactly, or removes an
@@ -211,6 +213,13 @@ out a crash or an endless loop.
 - Only tested: that those calls are the closest, which keys of a near miss are highlighted, stopping
   and starting, and that the pages start over when the lesson changes.
 
+**Slurs and obscenities are masked, and that changes only what's shown.**
+- Proved: of a try's words, one that's on the list and isn't a word of the target becomes a * for
+  each letter, and every other stays as it was typed. So no listed word is left, but the target's.
+  The proofs above, of the chances, odds, hits and near misses, are about the real letters.
+- Only tested: that the paper and the closest calls show those words, and that a masked near miss
+  has its slips marked in the right places.
+
 **How the page is tested.** Tests read back its figures and compare them with ones worked out by
 hand. model.tests also compares the steps, missing pairs, fraction, wait, arrows, bananas and swaps
 with a plain model of the spec, for each built-in target and for some extreme ones, and the save and
@@ -225,6 +234,8 @@ the page after each of a run of edits.
 - Only the target's exact words are forbidden, so THEM may be practiced for THE CAT SAT.
 - A near miss has at most one key wrong, extra or left out for every four of the target's, rounded
   up. On the rest of the page, a right word in the right place is bold.
+- The words that are masked are in site/src/masked_words.txt. Only whole words match. Two closest
+  calls may look the same, if they differ only in a masked word.
 - A target of your own has up to 24 letters and spaces. Punctuation is dropped, but a sign that
   stands for a word, such as &, is refused.
 - The sentences that you write, and each target's lesson and best lesson, are saved in the browser.
@@ -249,7 +260,7 @@ It's all in site/src. The files in the first three rows have no vars or views.
 |-|-|
 | The rules | pairs, habits, fraction, odds, lesson, word_list, puzzle, monkey |
 | The game round them | search, cover, targets, advice, swaps, progress, merging, history, rewording, proofreading, manuscript, waiting |
-| What to show | route, shelves, meter, point, web_layout, wording, remarks |
+| What to show | route, shelves, meter, point, web_layout, wording, remarks, masking |
 | The state | game, saving, typing |
 | The views | app, target_keys, tray, word_bank, word_card, web, scoreboard, typing_room, paper, picker, help, drawings |
 

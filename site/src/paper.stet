@@ -1,7 +1,7 @@
 // The page in the typewriter, with its near misses highlighted.
 import ./lesson { words_of }
 import ./manuscript { Attempt, Manuscript }
-import ./proofreading { proofread }
+import ./masking { shown_marks, shown_words }
 
 pub view Paper(manuscript: Manuscript) {
   <div class="paper" class.stacked={manuscript.page_number() > 1}>
@@ -27,7 +27,7 @@ pub view Typed(attempt: Attempt, target: Str) {
 }
 
 view Slips(typed: Str, target: Str) {
-  for i, mark in proofread(typed, target) key i {
+  for i, mark in shown_marks(typed, target) key i {
     match mark {
       :right(pressed) => "{Char(pressed)}"
       :wrong(pressed) => <span class="slip">"{Char(pressed)}"</span>
@@ -40,7 +40,7 @@ view Slips(typed: Str, target: Str) {
 view RightWords(typed: Str, target: Str) {
   live wanted = words_of(target)
 
-  for i, word in words_of(typed) key i {
+  for i, word in shown_words(typed, target) key i {
     if i > 0 { " " }
     if @wanted.get(i) == word { <b>{word}</b> } else { {word} }
   }

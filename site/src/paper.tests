@@ -1,8 +1,10 @@
 // What's shown of the monkey's typing.
+import json
 import test_tabs { BrowserTab, css, open_tab, wait }
 import ./helpers { teach, text_of, write }
 import ./lesson { Lesson }
 import ./masking { masked_words }
+import ./progress { Progress }
 import ./search { propose_words }
 
 with test_tabs
@@ -62,10 +64,12 @@ test "the coach's lesson for I THINK THEREFORE I AM shows no slur, and hides no 
 test "a listed word is all stars, in a near miss or any other try, unless it's the target's" {
   set_time_limit(120s)
   word = masked_words[9 * each(0..masked_words.size / 9)]
-  lesson = Lesson(word, propose_words(word, 20))
+  lesson = propose_words(word, 20)
   for target in [word, word[..word.size - 1], "THE {word}", "MY MY MY"] {
     tab = open_tab("/?say={target}", browser: target)
-    teach(tab, Lesson(target, lesson.words).words.join(" "))
+    var progress = Progress {}
+    progress.record(Lesson(target, lesson))
+    tab.store(:local, "progress", json.encode(progress))
     is_own = target.words().list().has(word)
     due: Text = if is_own { word } else { "*".repeat(word.size) }
     var has_appeared = false
