@@ -127,6 +127,21 @@ test "an edit never overwrites another target, whether it's built in or one's ow
   expect tab.stored(:local, "progress") == saved and target_shown(tab) == "GOON"
 }
 
+test "an edit to any built-in target is refused" {
+  tab = tab_on_hi_mom("HIM")
+  saved = tab.stored(:local, "progress")
+  start_edit(tab, "HI MOM", "")
+  for puzzle in built_in() {
+    tab.type("New wording for HI MOM", puzzle.target())
+    expect tab.count(role(:alert)) == 0
+    tab.click("Save")
+    expect_refusal(tab, puzzle.target(), "That sentence is already on the list.")
+    expect tab.stored(:local, "progress") == saved
+  }
+
+  expect tab.value("New wording for HI MOM") == "TO BE OR NOT TO BE"
+}
+
 test "other targets keep their histories, and the old wording starts afresh" {
   tab = open_tab("/")
   for _ in 0..4 {
