@@ -1,6 +1,6 @@
 import json
 import test_tabs { css, open_tab, role, wait }
-import ./helpers { lesson_shown, target_shown, teach, text_of }
+import ./helpers { lesson_shown, target_shown, teach, text_of, write }
 import ./progress { Progress }
 import ./puzzle { built_in }
 
@@ -81,6 +81,27 @@ test "a link to a sentence that can't be a target says so, and offers the first"
   tab = open_tab("/?say=route+66")
   expect target_shown(tab) == "THECATSAT"
   expect tab.has_text(css(".alert"), "The typewriter has only the letters A to Z and a space bar.")
+}
+
+test "a sign that stands for a word is refused in a new sentence, an edit or a link" {
+  set_time_limit(120s)
+  reason = "The typewriter has only the letters A to Z and a space bar."
+  tab = open_tab("/")
+  write(tab, "hi，mom！")
+  expect target_shown(tab) == "HIMOM"
+  tab.click("Targets")
+  tab.click("Edit HI MOM")
+  for sign in "＆＠＃％﹠﹫﹟﹪§¶‰".chars {
+    for (field, button) in [("Or write your own", "Coach it"), ("New wording for HI MOM", "Save")] {
+      tab.type(field, "hi mom {sign} dad")
+      tab.click(button)
+    }
+
+    expect tab.texts(role(:alert)) == [reason, reason]
+  }
+
+  tab.visit("/?say=hi+%EF%BC%A0+mom")
+  expect tab.texts(role(:alert)) == ["This link's sentence can't be played. {reason}"]
 }
 
 test "every built-in target's bananas count toward the harvest" {
