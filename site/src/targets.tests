@@ -42,3 +42,23 @@ test "whatever is written is tidied into words of capitals, or refused" (written
     expect word.size > 0 and word.bytes.all(letter => letter is 'A'..='Z')
   }
 }
+
+test "of all punctuation, just the signs that stand for a word are refused, in whatever form" {
+  set_time_limit(120s)
+  ranges = unicode.category_ranges("P") else panic("punctuation is a category")
+  var refused = 0
+  for range in ranges.chunks(2) {
+    for code in range[0]..=range[1] {
+      sign = Char.of(u32(code)) else panic("punctuation is made of characters")
+      plain = unicode.nfkc("{sign}")
+      if ["&", "@", "#", "%", "§", "¶", "‰"].has(plain) {
+        expect tidy("a{sign}b") fails :not_letters
+        refused += 1
+      } else {
+        expect tidy("a{sign}b") == if sign is '\'' | '‘' | '’' { "AB" } else { "A B" }
+      }
+    }
+  }
+
+  expect refused == 15
+}
