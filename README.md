@@ -236,8 +236,10 @@ the page after each of a run of edits.
   up. On the rest of the page, a right word in the right place is bold.
 - The words that are masked are in site/src/masked_words.txt. Only whole words match. Two closest
   calls may look the same, if they differ only in a masked word.
-- A target of your own has up to 24 letters and spaces. Punctuation is dropped, but a sign that
-  stands for a word, such as &, is refused.
+- A target of your own has up to 24 letters and spaces. Punctuation is dropped, but these signs,
+  which stand for words, are refused in a new sentence, an edit or a link: & @ # %, their full-width
+  forms ＆ ＠ ＃ ％, their small forms ﹠ ﹫ ﹟ ﹪, and § ¶ ‰. So are digits, symbols such as + and $,
+  and letters outside A to Z.
 - The sentences that you write, and each target's lesson and best lesson, are saved in the browser.
   The monkey's pages aren't, and they start over when the lesson changes.
 - A tab that has slept through a change to its lesson refuses one click, and shows the newer lesson.

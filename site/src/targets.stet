@@ -78,8 +78,11 @@ fn tidy(written: Str) -> Text fails Refusal {
   target
 }
 
+// Unicode calls these punctuation, but each stands for a word, which would be lost. The first four
+// also come in full-width and small forms.
+const word_signs = "&@#%＆＠＃％﹠﹫﹟﹪§¶‰"
+
 fn separates_words(char: Char) -> Bool {
-  // Unicode calls these punctuation, but each stands for a word, which would be lost.
-  if char is '&' | '@' | '#' | '%' { return false }
+  if word_signs.contains("{char}") { return false }
   unicode.category(char).label.starts_with("P") or unicode.trim("{char}").is_empty()
 }
