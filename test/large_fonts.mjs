@@ -10,7 +10,10 @@ function measure() {
     font: parseFloat(getComputedStyle(page).fontSize),
     // The drawing is narrower than its box if that's too low for it.
     webWidth: web.viewBox.baseVal.width * web.getScreenCTM().a,
-    overflow: page.scrollWidth - page.clientWidth,
+    overflowing: [page, ...document.querySelectorAll(".panel, .room, .paper, .word-card, dialog")]
+      .filter((part) => part.scrollWidth > part.clientWidth && !part.querySelector("& > .new-pairs"))
+      .map((part) => part.className || "the page"),
+    columns: getComputedStyle(document.querySelector(".desk")).gridTemplateColumns.split(" ").length,
   };
 }
 
@@ -20,7 +23,24 @@ async function expectToFit(tab, font, width) {
   const where = `with font ${font} in a window of ${width}`;
   expect(seen.font == font, `the page's font is ${seen.font} ${where}`);
   expect(seen.webWidth >= 280, `the web is ${Math.round(seen.webWidth)} wide ${where}`);
-  expect(seen.overflow == 0, `the page scrolls sideways by ${seen.overflow} ${where}`);
+  expect(seen.overflowing.length == 0, `${seen.overflowing[0]} overflowed ${where}`);
+  return seen.columns;
+}
+
+// A layout is tightest where it begins, so this homes in on each width at which a column is added.
+async function expectEveryLayoutToFit(tab, fonts) {
+  for (const font of fonts) {
+    await tab.setFontSize(font);
+    const at = async (width) => ({ width, columns: await expectToFit(tab, font, width) });
+    const search = async (narrow, wide) => {
+      if (narrow.columns == wide.columns || wide.width - narrow.width == 1) return;
+      const middle = await at(Math.floor((narrow.width + wide.width) / 2));
+      await search(narrow, middle);
+      await search(middle, wide);
+    };
+
+    await search(await at(375), await at(1920));
+  }
 }
 
 await withTab(async (tab) => {
@@ -29,4 +49,30 @@ await withTab(async (tab) => {
     await tab.setFontSize(font);
     for (const width of [375, 720, 1180, 1280, 1366, 1920]) await expectToFit(tab, font, width);
   }
+
+  await expectEveryLayoutToFit(tab, [16, 17, 18, 19, 20, 21, 22, 23, 24]);
+
+  // These are the most crowded that each part of the page gets.
+  const fonts = [16, 20, 24];
+  await tab.play(
+    "SEE YOU LATER ALLIGATOR",
+    "AERIAL LLAMA GATE STORY SEED LIGHT YOUR BRONZE",
+    "AERIAL LLAMA GATE STORY SEED LIGHT YOUR MENU",
+  );
+  await tab.click("start→S: 2 in 8");
+  await tab.click("Pick up SILVER");
+  await expectEveryLayoutToFit(tab, fonts);
+  await tab.click("Restore my best");
+  await tab.click("Ask the old coach");
+  await expectEveryLayoutToFit(tab, fonts);
+
+  await tab.play("BA" + "NA".repeat(11), "BANANA");
+  await tab.click("Type until it's right");
+  await tab.until(() => !!document.querySelector(".hit") && !document.querySelector(".typing"));
+  await expectEveryLayoutToFit(tab, fonts);
+  await tab.click("Targets");
+  await expectEveryLayoutToFit(tab, fonts);
+  await tab.click("Close");
+  await tab.click("How it works");
+  await expectEveryLayoutToFit(tab, fonts);
 });

@@ -52,7 +52,11 @@ class Tab {
   }
 
   async until(condition, ...values) {
-    while (!await this.run(condition, ...values)) await sleep(20);
+    const deadline = Date.now() + 60_000;
+    while (!await this.run(condition, ...values)) {
+      if (Date.now() > deadline) throw new Error(`this never came true: ${condition} ${values}`);
+      await sleep(20);
+    }
   }
 
   async play(target, words, bestWords = "") {
@@ -90,7 +94,6 @@ class Tab {
   setFontSize(standard) { return this.send("Page.setFontSizes", { fontSizes: { standard } }); }
 }
 
-// Runs `steps` in a new tab. The script fails if they take over five minutes.
 export async function withTab(steps) {
   const server = createServer(serve).listen(0, "127.0.0.1");
   const profile = await mkdtemp(join(tmpdir(), "monkey-"));
@@ -106,10 +109,7 @@ export async function withTab(steps) {
     const { targetId } = await send("Target.createTarget", { url: "about:blank" });
     const { sessionId } = await send("Target.attachToTarget", { targetId, flatten: true });
     const origin = `http://127.0.0.1:${server.address().port}`;
-    await Promise.race([
-      steps(new Tab((method, params) => send(method, params, sessionId), origin)),
-      sleep(300_000, null, { ref: false }).then(() => { throw new Error("it took too long"); }),
-    ]);
+    await steps(new Tab((method, params) => send(method, params, sessionId), origin));
   } finally {
     browser.kill();
     await ended;
