@@ -16,7 +16,7 @@ practice words to shape its habits, so that it can type a sentence that it has n
 It's written in Stet, whose pages are experimental, and it has been tried only in Chromium.
 
     stet run --watch    # serves it at http://127.0.0.1:8080, and needs Node 22.15 or later
-    stet test           # a few of the tests need Chromium
+    stet test           # a few of the tests need Chromium, as do those that --scripts adds
     stet prove
     stet release        # writes the site to site/dist
 
@@ -219,6 +219,10 @@ out a crash or an endless loop.
   The proofs above, of the chances, odds, hits and near misses, are about the real letters.
 - Only tested: that the paper and the closest calls show those words, and that a masked near miss
   has its slips marked in the right places.
+
+**The page can be read with a large font.** With the browser's font from 16 to 24, in a window from
+375 to 1,920 pixels wide, the web is at least 280 wide and the page doesn't scroll sideways. A larger
+font needs a wider window for each column. That's only tested, by test/large_fonts.mjs.
 
 **How the page is tested.** Tests read back its figures and compare them with ones worked out by
 hand. model.tests also compares the steps, missing pairs, fraction, wait, arrows, bananas and swaps

@@ -10,10 +10,12 @@ function measure() {
     font: parseFloat(getComputedStyle(page).fontSize),
     // The drawing is narrower than its box if that's too low for it.
     webWidth: web.viewBox.baseVal.width * web.getScreenCTM().a,
-    overflowing: [page, ...document.querySelectorAll(".panel, .room, .paper, .word-card, dialog")]
-      .filter((part) => part.scrollWidth > part.clientWidth && !part.querySelector("& > .new-pairs"))
+    overflowing: [page, ...document.querySelectorAll(".panel, .room, .paper, .tray button, dialog")]
+      .filter((part) => part.scrollWidth > part.clientWidth)
       .map((part) => part.className || "the page"),
-    columns: getComputedStyle(document.querySelector(".desk")).gridTemplateColumns.split(" ").length,
+    columns: [...document.querySelectorAll(".desk, .tray, .controls")]
+      .map((grid) => getComputedStyle(grid).gridTemplateColumns.split(" ").length)
+      .join(),
   };
 }
 
@@ -53,7 +55,7 @@ await withTab(async (tab) => {
   await expectEveryLayoutToFit(tab, [16, 17, 18, 19, 20, 21, 22, 23, 24]);
 
   // These are the most crowded that each part of the page gets.
-  const fonts = [16, 20, 24];
+  const fonts = [16, 18, 20, 24];
   await tab.play(
     "SEE YOU LATER ALLIGATOR",
     "AERIAL LLAMA GATE STORY SEED LIGHT YOUR BRONZE",

@@ -5,7 +5,7 @@
   flex-wrap: wrap;
   align-items: center;
   gap: 6px 16px;
-  padding: 10px max(16px, (100% - 1400px) / 2);
+  padding: 10px max(16px, (100% - max(1400px, 87.5rem)) / 2);
   background: var(--jungle);
   color: #fdf6e3;
 }
@@ -18,7 +18,7 @@ hgroup { flex: 1 1 20rem }
 hgroup p { margin: 0; color: #bcd5c6; font-size: 0.9rem }
 h1 { margin: 0; font: 700 1.4rem/1.2 var(--font-heading) }
 
-main { display: grid; gap: 14px; max-width: 1432px; margin: 0 auto; padding: 14px 16px 32px }
+main { display: grid; gap: 14px; max-width: max(1432px, 87.5rem + 32px); margin: 0 auto; padding: 14px 16px 32px }
 
 .desk {
   display: grid;
@@ -35,7 +35,9 @@ main { display: grid; gap: 14px; max-width: 1432px; margin: 0 auto; padding: 14p
 .odds-panel { grid-area: odds }
 .web-panel { grid-area: web; gap: 4px }
 
-@media (width < 1180px) {
+/* The side columns grow with the browser's font, so in every style sheet the widths at which the
+   layout changes do too. Under 20em is a phone with a large font. */
+@media (width < 1180px), (width < 73.75em) {
   .desk {
     grid-template:
       "target target" auto
@@ -45,9 +47,13 @@ main { display: grid; gap: 14px; max-width: 1432px; margin: 0 auto; padding: 14p
   }
 }
 
-@media (width < 720px) {
+@media (width < 720px), (width < 45em) {
   main { padding-inline: 8px }
   .desk { grid-template: "target" "words" "odds" "web" / minmax(0, 1fr) }
   .harvest { margin-right: auto }
   .target-panel small { display: block; margin: 0 }
+}
+
+@media (width < 20em) {
+  .target-panel header { flex-wrap: wrap }
 }

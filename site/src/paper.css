@@ -28,6 +28,10 @@ mark { padding: 1px 3px; border-radius: 3px; color: #2c2218; font-weight: 700; w
 .left-out { position: relative; margin: 0 0.2ch }
 .left-out::after { content: "^"; position: absolute; top: 0.7em; left: -0.5ch; color: #b81f36; line-height: 1 }
 
-@media (width < 720px) {
+@media (width < 720px), (width < 45em) {
   .paper { font-size: 0.8rem }
+}
+
+@media (width < 20em) {
+  mark { white-space: normal }
 }

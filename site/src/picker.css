@@ -3,7 +3,7 @@ header { display: flex; align-items: center; justify-content: space-between }
 
 .targets {
   display: grid;
-  grid-template-columns: repeat(auto-fill, minmax(14rem, 1fr));
+  grid-template-columns: repeat(auto-fill, minmax(min(14rem, 100%), 1fr));
   gap: 8px;
   margin: 12px 0 16px;
 }
@@ -57,3 +57,7 @@ p { margin: 8px 0 0; color: var(--faint); font-size: 0.875rem }
 
 .editor label { flex-basis: 16rem; overflow-wrap: anywhere }
 .editor .problem { flex-basis: 100%; margin: 0 }
+
+@media (width < 20em) {
+  .picker { padding-inline: 12px }
+}

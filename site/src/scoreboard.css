@@ -67,7 +67,7 @@ figcaption::after {
 }
 
 /* Where the panel isn't a tall column, the monkey sits beside what it says. */
-@media (width < 1180px) {
+@media (width < 1180px), (width < 73.75em) {
   .reason, .goal { min-height: 0 }
   figure { grid-template-columns: 1fr 5.5rem; align-items: center }
   figure svg { width: 100% }

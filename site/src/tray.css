@@ -43,6 +43,13 @@ li { display: grid; grid-template-columns: minmax(0, 1fr); min-height: 4.25rem; 
   line-height: 1.2;
 }
 
-@media (width < 360px) {
+@media (width < 360px), (width < 22.5em) {
   header { flex-wrap: wrap; justify-content: end }
+}
+
+/* The second range is empty with the usual font. */
+@media (width < 20em), (360px <= width < 22.5em) {
+  .tray { grid-template-columns: repeat(2, minmax(0, 1fr)) }
+  footer { flex-wrap: wrap; justify-content: end }
+  .forecast { flex-basis: 100% }
 }

@@ -31,17 +31,17 @@ dd { margin: 0; font: 700 1.1rem/1.4 var(--typewriter) }
 li { display: flex; flex-wrap: wrap; align-items: baseline; justify-content: space-between; gap: 2px 8px; margin: 0 }
 
 /* A long target makes a long page, and Stop should stay within reach all the way down it. */
-@media (width >= 1180px) {
+@media (width >= 1180px) and (width >= 73.75em) {
   .side { position: sticky; top: 16px }
 }
 
-@media (width < 1180px) {
+@media (width < 1180px), (width < 73.75em) {
   .room { grid-template-columns: 16rem minmax(0, 1fr); grid-template-rows: auto 1fr }
   .sheet { grid-area: 1 / 2 / 3 }
 }
 
 /* The page's length keeps changing, so on a phone it comes last, where it can't jog anything. */
-@media (width < 720px) {
+@media (width < 720px), (width < 45em) {
   .room { grid-template: none / minmax(0, 1fr); gap: 8px; padding: 16px 14px 22px }
   .sheet { grid-area: 3 / 1 }
 
@@ -50,4 +50,10 @@ li { display: flex; flex-wrap: wrap; align-items: baseline; justify-content: spa
   .controls > :global(.typist) { grid-row: span 2 }
   .outlook { min-height: 2.8em }
   dl div { padding-block: 4px }
+}
+
+@media (width < 20em) {
+  .room { overflow-wrap: anywhere }
+  .controls { grid-template-columns: minmax(0, 1fr) }
+  .controls > :global(.typist) { width: 7rem }
 }

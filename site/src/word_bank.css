@@ -15,3 +15,8 @@ input { flex: 1; width: 0; max-width: none }
 h3 { margin: 2px 0 9px; color: var(--faint); font: 600 0.78rem var(--font-sans) }
 .shelf { display: flex; flex-wrap: wrap; gap: 9px 7px; margin-bottom: 14px }
 .notice { margin: 0 0 10px; color: var(--missing) }
+
+@media (width < 20em) {
+  .finder { flex-wrap: wrap }
+  input { flex-basis: 100% }
+}
