@@ -7,6 +7,7 @@ import { createServer } from "node:http";
 import { tmpdir } from "node:os";
 import { extname, join } from "node:path";
 import { setTimeout as sleep } from "node:timers/promises";
+import { Picture } from "./picture.mjs";
 
 const types = { ".html": "text/html", ".js": "text/javascript", ".svg": "image/svg+xml" };
 
@@ -85,13 +86,29 @@ class Tab {
     await this.until(() => document.querySelector(".typist.typing") == null);
   }
 
-  resize(width, height = 800, deviceScaleFactor = 1) {
+  resize(width, height = 800) {
     return this.send("Emulation.setDeviceMetricsOverride", {
-      width, height, deviceScaleFactor, mobile: false,
+      width, height, deviceScaleFactor: 1, mobile: false,
     });
   }
 
   setFontSize(standard) { return this.send("Page.setFontSizes", { fontSizes: { standard } }); }
+
+  // Motion is reduced too, so that nothing moves between two pictures.
+  forceColors(scheme) {
+    const features = [
+      { name: "forced-colors", value: "active" },
+      { name: "prefers-color-scheme", value: scheme },
+      { name: "prefers-reduced-motion", value: "reduce" },
+    ];
+    return this.send("Emulation.setEmulatedMedia", { features });
+  }
+
+  async picture() {
+    await this.run(() => document.getAnimations().forEach((animation) => animation.cancel()));
+    const { data } = await this.send("Page.captureScreenshot", { optimizeForSpeed: true });
+    return new Picture(Buffer.from(data, "base64"));
+  }
 }
 
 export async function withTab(steps) {
