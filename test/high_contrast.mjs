@@ -4,18 +4,21 @@
 import { expect, withTab } from "./support/chromium.mjs";
 import { standsOut } from "./support/picture.mjs";
 
-// Each letter in the matching elements, with the part of its box from its top to its baseline.
+// Each run of letters that shows in the matching elements, with the part of its box that's above
+// the baseline. A disabled button and an idle key are meant to be faint.
 function lettersIn(selector) {
   const letters = [], range = new Range();
   const walker = document.createTreeWalker(document.body, NodeFilter.SHOW_TEXT);
   for (let node; node = walker.nextNode();) {
-    if (!node.parentElement.closest(selector)) continue;
-    for (const { index } of node.data.matchAll(/[A-Za-z0-9]/g)) {
+    const parent = node.parentElement;
+    if (!parent.closest(selector) || parent.closest(".sr-only, :disabled, .idle")) continue;
+    for (const { 0: run, index } of node.data.matchAll(/\w[\w ]*/g)) {
       range.setStart(node, index);
-      range.setEnd(node, index + 1);
+      range.setEnd(node, index + run.length);
       const { left, top, right, height } = range.getBoundingClientRect();
       const box = { left, right, top: top + 0.15 * height, bottom: top + 0.72 * height };
-      letters.push({ text: node.parentElement.textContent, box });
+      const shows = (y) => document.elementsFromPoint((left + right) / 2, y).includes(parent);
+      if (shows(box.top) && shows(box.bottom)) letters.push({ text: parent.textContent, box });
     }
   }
 
@@ -39,8 +42,9 @@ async function countChanged(tab, boxes, selector, attribute, value) {
   const swap = (selector, attribute, value) => {
     const element = window.swapped ?? document.querySelector(selector);
     window.swapped = selector && element;
-    const old = element.getAttribute(attribute) ?? "";
-    element.setAttribute(attribute, value);
+    const old = element.getAttribute(attribute);
+    if (value == null) element.removeAttribute(attribute);
+    else element.setAttribute(attribute, value);
     return old;
   };
 
@@ -62,26 +66,60 @@ async function expectToTellApart(tab, scheme, selector, attribute, value) {
   expect(changed >= 5, `in ${scheme}, ${selector} looks the same with ${attribute}="${value}"`);
 }
 
+const hidden = ["style", "opacity: 0"];
+
+async function expectEachToShow(tab, scheme, changes) {
+  for (const change of changes) await expectToTellApart(tab, scheme, ...change);
+}
+
 await withTab(async (tab) => {
   await tab.resize(1280, 1500);
   for (const scheme of ["dark", "light"]) {
     await tab.forceColors(scheme);
     await tab.play("THE END", "THEM BEND EYE");
-    do await tab.typePage(); while (!await tab.run(() => !!document.querySelector(".paper .left-out")));
-    await expectToRead(tab, scheme, ".closest, .paper");
+    const hasAll = () => [".left-out", ".slip", ".hit"].every((part) => {
+      return document.querySelector(`.paper ${part}`);
+    });
+
+    do await tab.typePage(); while (!await tab.run(hasAll));
+    await expectToRead(tab, scheme, ".closest");
+    await expectToRead(tab, scheme, "body");
 
     const letters = (await tab.run(lettersIn, ".paper")).map((letter) => letter.box);
-    const covered = await countChanged(tab, letters, ".paper .left-out", "style", "opacity: 0");
+    const covered = await countChanged(tab, letters, ".paper .left-out", ...hidden);
     expect(covered == 0, `in ${scheme}, the mark for a left-out key covers a letter`);
 
-    for (const [selector, attribute, value] of [
+    // Between them, these lists have everything that the usual colors alone set apart.
+    await expectEachToShow(tab, scheme, [
+      [".paper .near-miss", "style", "forced-color-adjust: none; background: none; color: CanvasText"],
+      [".paper .hit", "class", "attempt near-miss"],
+      [".paper .slip", "class", ""],
+      [".paper .left-out", ...hidden],
       [".meter .fill", "style", "width: 0"],
-      ["#offer-THEM .wanted", "style", "opacity: 0"],
-      ["#offer-THEM .wrong_turn", "style", "opacity: 0"],
+      [".meter .track", ...hidden],
+      ["#offer-THEM .wanted", ...hidden],
+      ["#offer-THEM .wrong_turn", ...hidden],
+      ["#offer-THEM .harmless", ...hidden],
       ["#offer-THEM .wanted", "class", "wrong_turn"],
+      ["#offer-THEM .harmless", "class", "wrong_turn"],
       ["#offer-THEM", "class", "plain word-card"],
-    ]) {
-      await expectToTellApart(tab, scheme, selector, attribute, value);
-    }
+      ["#offer-THEN", "class", "plain word-card chosen"],
+    ]);
+
+    await tab.play("THE END", "THEM BAT EYE AN BE DO GO NO");
+    await tab.click("N→D");
+    await tab.click("Pick up BEND");
+    await expectToRead(tab, scheme, "body");
+    await expectEachToShow(tab, scheme, [
+      ["#offer-BEND", "class", "plain word-card"],
+      ["#offer-BEND", "class", "plain word-card chosen"],
+      [".tray .best", "class", "plain word-card chosen swap"],
+      [".step[aria-pressed=true]", "aria-pressed", "false"],
+      [".missing-pairs [aria-pressed=true]", "aria-pressed", "false"],
+    ]);
+
+    await tab.click("Targets");
+    await expectToRead(tab, scheme, "dialog");
+    await expectToTellApart(tab, scheme, ".targets [aria-current]", "aria-current", null);
   }
 });
