@@ -224,6 +224,11 @@ out a crash or an endless loop.
 375 to 1,920 pixels wide, the web is at least 280 wide and the page doesn't scroll sideways. A larger
 font needs a wider window for each column. That's only tested, by test/large_fonts.mjs.
 
+**The page can be read in high contrast, dark or light.** A near miss has the system's marking color,
+and a hit is inverted. A chosen word has a thick border, and one in hand a dashed one. Under a word, a
+wanted pair is thick, a wrong turn thin and a harmless pair dotted. That's only tested, on
+screenshots with Chromium's emulated forced colors, by test/high_contrast.mjs.
+
 **How the page is tested.** Tests read back its figures and compare them with ones worked out by
 hand. model.tests also compares the steps, missing pairs, fraction, wait, arrows, bananas and swaps
 with a plain model of the spec, for each built-in target and for some extreme ones, and the save and

@@ -59,7 +59,7 @@ async function countChanged(tab, boxes, selector, attribute, value) {
 async function expectToTellApart(tab, scheme, selector, attribute, value) {
   const box = await tab.run((selector) => {
     const { left, top, right, bottom } = document.querySelector(selector).getBoundingClientRect();
-    return { left: left - 8, top: top - 2, right: right + 8, bottom: bottom + 2 };
+    return { left: left - 8, top: top - 2, right: right + 8, bottom: bottom + 6 };
   }, selector);
 
   const changed = await countChanged(tab, [box], selector, attribute, value);
@@ -91,7 +91,7 @@ await withTab(async (tab) => {
 
     // Between them, these lists have everything that the usual colors alone set apart.
     await expectEachToShow(tab, scheme, [
-      [".paper .near-miss", "style", "forced-color-adjust: none; background: none; color: CanvasText"],
+      [".paper .near-miss", "style", "background: none; color: CanvasText; outline: none"],
       [".paper .hit", "class", "attempt near-miss"],
       [".paper .slip", "class", ""],
       [".paper .left-out", ...hidden],

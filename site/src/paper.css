@@ -35,3 +35,12 @@ mark { padding: 1px 3px; border-radius: 3px; color: #2c2218; font-weight: 700; w
 @media (width < 20em) {
   mark { white-space: normal }
 }
+
+/* Left to itself, the browser puts a plate of the page's color behind the letters and the caret. */
+@media (forced-colors: active) {
+  mark { forced-color-adjust: none; outline: 1px solid CanvasText }
+  .near-miss { padding-bottom: 0.35em; background: Mark; color: MarkText }
+  .hit { outline-offset: 1px; background: CanvasText; box-shadow: none; color: Canvas }
+  .slip, .left-out::after { color: inherit }
+  .left-out::after { top: 0.85em }
+}

@@ -61,3 +61,7 @@ p { margin: 8px 0 0; color: var(--faint); font-size: 0.875rem }
 @media (width < 20em) {
   .picker { padding-inline: 12px }
 }
+
+@media (forced-colors: active) {
+  a[aria-current] { box-shadow: 0 0 0 2px Highlight }
+}

@@ -73,3 +73,10 @@ figcaption::after {
   figure svg { width: 100% }
   figcaption::after { top: 45%; left: 100%; width: 12px; clip-path: polygon(0 0, 100% 50%, 0 100%) }
 }
+
+@media (forced-colors: active) {
+  .track { border: 1px solid CanvasText }
+  .fill, .mark::after { forced-color-adjust: none; background: CanvasText; opacity: 1 }
+  .fill { background: Highlight }
+  .missing-pairs [aria-pressed="true"] { box-shadow: 0 0 0 2px Highlight }
+}

@@ -61,3 +61,8 @@ path { fill: none; stroke: currentColor; stroke-width: 1.6; stroke-linecap: roun
 .missing .arc { stroke-dasharray: 2 3.5 }
 
 .chance { font: 700 min(0.9rem, var(--pitch) * 0.34) / 1.2 var(--font-sans); white-space: nowrap }
+
+@media (forced-colors: active) {
+  .keys::before, .keys::after { forced-color-adjust: none; background: CanvasText }
+  .step[aria-pressed="true"] { box-shadow: inset 0 0 0 2px Highlight }
+}

@@ -53,3 +53,8 @@ svg { flex: 1; width: 100%; max-height: 36rem; overflow: visible }
 }
 
 @keyframes appear { from { opacity: 0 } }
+
+/* The arrows keep their colors, so what explains them has to as well. */
+@media (forced-colors: active) {
+  .legend li::before, .next { forced-color-adjust: none }
+}

@@ -47,3 +47,13 @@ i { width: calc(1ch - 2px); height: 5px; margin: 0 1px; border-radius: 3px }
 .better { color: var(--wanted) }
 .worse { color: var(--missing) }
 .rosette { padding: 0 3px; border-radius: 4px; background: var(--ink); color: var(--panel) }
+
+/* The marks keep the web's colors, and a thick border does the work of a card's background. */
+@media (forced-colors: active) {
+  i { forced-color-adjust: none }
+  .harmless { border-top: 2px dotted CanvasText; border-radius: 0; background: none; opacity: 1 }
+
+  .word-card.chosen:not(.swap) { padding: 0 5px; border: 3px solid Highlight }
+  .word-card.held { padding: 0 5px; border: 3px dashed CanvasText }
+  .word-card.best { padding: 1px 0; border: 3px solid Highlight }
+}

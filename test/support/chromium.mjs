@@ -111,6 +111,15 @@ class Tab {
   }
 }
 
+// The monkey types the same pages on every run, so that a failure repeats.
+function fixRandomBytes() {
+  let state = 1;
+  crypto.getRandomValues = (bytes) => {
+    for (const at of bytes.keys()) bytes[at] = state = state * 48271 % 2147483647;
+    return bytes;
+  };
+}
+
 export async function withTab(steps) {
   const server = createServer(serve).listen(0, "127.0.0.1");
   const profile = await mkdtemp(join(tmpdir(), "monkey-"));
@@ -126,7 +135,10 @@ export async function withTab(steps) {
     const { targetId } = await send("Target.createTarget", { url: "about:blank" });
     const { sessionId } = await send("Target.attachToTarget", { targetId, flatten: true });
     const origin = `http://127.0.0.1:${server.address().port}`;
-    await steps(new Tab((method, params) => send(method, params, sessionId), origin));
+    const tab = new Tab((method, params) => send(method, params, sessionId), origin);
+    await tab.send("Page.enable");
+    await tab.send("Page.addScriptToEvaluateOnNewDocument", { source: `(${fixRandomBytes})()` });
+    await steps(tab);
   } finally {
     browser.kill();
     await ended;
