@@ -30,18 +30,22 @@ async function expectToFit(tab, font, width) {
 }
 
 // A layout is tightest where it begins, so this homes in on each width at which a column is added.
-async function expectEveryLayoutToFit(tab, fonts) {
-  for (const font of fonts) {
-    await tab.setFontSize(font);
-    const at = async (width) => ({ width, columns: await expectToFit(tab, font, width) });
-    const search = async (narrow, wide) => {
-      if (narrow.columns == wide.columns || wide.width - narrow.width == 1) return;
-      const middle = await at(Math.floor((narrow.width + wide.width) / 2));
-      await search(narrow, middle);
-      await search(middle, wide);
-    };
+async function findTightestWidths(tab, font) {
+  const at = async (width) => ({ width, columns: await expectToFit(tab, font, width) });
+  const search = async (narrow, wide) => {
+    if (narrow.columns == wide.columns) return [];
+    if (wide.width - narrow.width == 1) return [wide.width];
+    const middle = await at(Math.floor((narrow.width + wide.width) / 2));
+    return [...await search(narrow, middle), ...await search(middle, wide)];
+  };
 
-    await search(await at(375), await at(1920));
+  return [375, ...await search(await at(375), await at(1920))];
+}
+
+async function expectEveryLayoutToFit(tab, widthsByFont) {
+  for (const [font, widths] of widthsByFont) {
+    await tab.setFontSize(font);
+    for (const width of widths) await expectToFit(tab, font, width);
   }
 }
 
@@ -52,10 +56,13 @@ await withTab(async (tab) => {
     for (const width of [375, 720, 1180, 1280, 1366, 1920]) await expectToFit(tab, font, width);
   }
 
-  await expectEveryLayoutToFit(tab, [16, 17, 18, 19, 20, 21, 22, 23, 24]);
+  const tightest = new Map();
+  for (let font = 16; font <= 24; font++) {
+    await tab.setFontSize(font);
+    tightest.set(font, await findTightestWidths(tab, font));
+  }
 
   // These are the most crowded that each part of the page gets.
-  const fonts = [16, 18, 20, 24];
   await tab.play(
     "SEE YOU LATER ALLIGATOR",
     "AERIAL LLAMA GATE STORY SEED LIGHT YOUR BRONZE",
@@ -63,18 +70,18 @@ await withTab(async (tab) => {
   );
   await tab.click("start→S: 2 in 8");
   await tab.click("Pick up SILVER");
-  await expectEveryLayoutToFit(tab, fonts);
+  await expectEveryLayoutToFit(tab, tightest);
   await tab.click("Restore my best");
   await tab.click("Ask the old coach");
-  await expectEveryLayoutToFit(tab, fonts);
+  await expectEveryLayoutToFit(tab, tightest);
 
   await tab.play("BA" + "NA".repeat(11), "BANANA");
   await tab.click("Type until it's right");
   await tab.until(() => !!document.querySelector(".hit") && !document.querySelector(".typing"));
-  await expectEveryLayoutToFit(tab, fonts);
+  await expectEveryLayoutToFit(tab, tightest);
   await tab.click("Targets");
-  await expectEveryLayoutToFit(tab, fonts);
+  await expectEveryLayoutToFit(tab, tightest);
   await tab.click("Close");
   await tab.click("How it works");
-  await expectEveryLayoutToFit(tab, fonts);
+  await expectEveryLayoutToFit(tab, tightest);
 });
