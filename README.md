@@ -35,6 +35,18 @@ It's written in Stet, whose pages are experimental, and it has been tried only i
   untaught sentence and writes it again, can't tell, and keeps that target's history.
 - Damage that leaves a save readable, such as a misspelled word or field, gets no notice. Whatever
   isn't recognized is left out.
+- The wait that's shown is for a tab in front. One in the background takes about twenty times as
+  long.
+- A Stop that's pressed just after a hit starts a new run, and the hit's page is gone.
+- Opening another target throws the monkey's pages and tally away, without a warning.
+- A hint can make the odds worse, and doesn't say so. Further hints do reach the coach's odds.
+- The odds and the next banana's goal can show the same rounded figure, while the exact odds fall
+  short.
+- An edit can put the best lesson out of reach, and for good if it takes one of its words.
+- A double click on Edit can leave the focus on the next sentence's link, so that what's typed is
+  lost.
+- Back can still reach the old wording of a sentence that was edited from another target's page. It
+  shows with an empty lesson.
 
 ## Swapping and Undo
 
@@ -201,8 +213,8 @@ out a crash or an endless loop.
 - Proved: when unsaved work is joined with a newer save, each target that another tab has changed is
   as that tab left it, and every other is as this tab has it. The targets that are named as lost are
   just those whose unsaved changes weren't kept.
-- Only tested: that the right saves are joined, the order of the sentences, and the notices. One test
-  draws runs of changes while the storage fills and empties and another tab saves.
+- Only tested: that the right saves are joined, the order of the sentences, and the notices. One
+  test draws runs of changes while the storage fills and empties and another tab saves.
 
 **A save that can't be read gets a notice.** That's only tested.
 
@@ -221,12 +233,12 @@ out a crash or an endless loop.
   has its slips marked in the right places.
 
 **The page can be read with a large font.** With the browser's font from 16 to 24, in a window from
-375 to 1,920 pixels wide, the web is at least 280 wide and the page doesn't scroll sideways. A larger
-font needs a wider window for each column. That's only tested, by test/large_fonts.mjs.
+375 to 1,920 pixels wide, the web is at least 280 wide and the page doesn't scroll sideways. A
+larger font needs a wider window for each column. That's only tested, by test/large_fonts.mjs.
 
-**The page can be read in high contrast, dark or light.** A near miss has the system's marking color,
-and a hit is inverted. A chosen word has a thick border, and one in hand a dashed one. Under a word, a
-wanted pair is thick, a wrong turn thin and a harmless pair dotted. That's only tested, on
+**The page can be read in high contrast, dark or light.** A near miss has the system's marking
+color, and a hit is inverted. A chosen word has a thick border, and one in hand a dashed one. Under
+a word, a wanted pair is thick, a wrong turn thin and a harmless pair dotted. That's only tested, on
 screenshots with Chromium's emulated forced colors, by test/high_contrast.mjs.
 
 **How the page is tested.** Tests read back its figures and compare them with ones worked out by
@@ -265,7 +277,8 @@ the page after each of a run of edits.
 
 ## The code
 
-It's all in site/src. The files in the first three rows have no vars or views.
+It's all in site/src, but for the scripts in test/, which drive Chromium with settings that Stet's
+page tests don't have. The files in the first three rows have no vars or views.
 
 | For | Files |
 |-|-|
