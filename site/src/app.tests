@@ -1,5 +1,5 @@
 import test_tabs { css, open_tab, wait }
-import ./helpers { is_in_window, lesson_shown, teach, text_of }
+import ./helpers { fraction_shown, is_in_window, lesson_shown, target_shown, teach, text_of }
 
 with test_tabs
 
@@ -71,7 +71,7 @@ test "pointing at a word forecasts the odds with it or without it" {
 
 test "each step of the target shows its chance, with starts and ends" {
   tab = open_tab("/")
-  expect tab.texts(css(".key")).join("") == "THECATSAT"
+  expect target_shown(tab) == "THECATSAT"
   teach(tab, "THAT CAP SAME")
   expect tab.texts(css(".step")).join(" ") == "1/3 1/2 0 1/1 1/3 1/1 1/3 1/2 1/3 1/1 1/3 1/2"
   expect tab.attribute(css(".step.missing"), "aria-label") == "H→E: never practiced"
@@ -125,7 +125,7 @@ test "the odds are shown as an exact fraction, and earn bananas once there are e
 
   // THE is 2/8·2/3·1/2·1/2, and CAT and SAT are each 1/8·1·1/3·1/3.
   teach(tab, "BY DO GO NO")
-  expect text_of(tab, ".fraction > span") == "1 | / | 124,416"
+  expect fraction_shown(tab) == "1/124,416"
   expect tab.count(css(".meter .earned")) == 1
   expect text_of(tab, ".goal") == "A second banana takes about 1 in 54,444."
 }
@@ -143,7 +143,7 @@ test "better words earn the second banana and the third" {
   teach(tab, "HEAT")
 
   // THE is 2/8·2/5·2/3·4/6, and CAT and SAT are each 2/8·1·3/7·3/5.
-  expect text_of(tab, ".fraction > span") == "9 | / | 49,000"
+  expect fraction_shown(tab) == "9/49,000"
   expect text_of(tab, ".headline") == "about 1 in 5,444"
   expect text_of(tab, ".goal") == "You've matched the old coach!"
   expect tab.count(css(".meter .earned")) == 3

@@ -1,26 +1,15 @@
 // Editing a sentence of one's own, on the page.
-import json
-import test_tabs { BrowserTab, css, open_blank_tab, open_tab, role, wait }
+import test_tabs { BrowserTab, css, open_tab, role, wait }
 import ./helpers {
-  card, edit_to, has_no_history, is_in_window, lesson_shown, own_targets, pick_up, saved_in,
-  start_edit, target_shown, teach, text_of, word_in_hand, write,
+  another_tab_saves, card, edit_to, fraction_shown, has_no_history, is_in_window, lesson_shown,
+  own_targets, phone_tab, pick_up, saved_in, saved_with, start_edit, tab_on_hi_mom, target_shown,
+  teach, text_of, tries, with_kiwi, word_in_hand, write,
 }
 import ./lesson { Lesson }
 import ./progress { Progress }
 import ./puzzle { built_in }
 
 with test_tabs
-
-const with_kiwi = "HIM SKI MOO ROOM MUD HUM HID KIWI"
-
-fn tab_on_hi_mom(words: Str) -> BrowserTab {
-  tab = open_tab("/")
-  write(tab, "HI MOM")
-  teach(tab, words)
-  tab
-}
-
-fn fraction_shown(tab: BrowserTab) -> Text { tab.texts(css(".fraction > span")).join("") }
 
 fn expect_refusal(tab: BrowserTab, written: Str, reason: Str) {
   expect text_of(tab, ".editor [role=alert]") == reason
@@ -169,11 +158,11 @@ test "editing there and back brings back no history, pages or word in hand" {
   tab.click("Type one page")
   wait(200ms)
   pick_up(tab, "GUM")
-  expect tab.texts(css(".tally dd"))[0] != "0" and word_in_hand(tab) == "GUM"
+  expect tries(tab) != 0 and word_in_hand(tab) == "GUM"
   for (sentence, wording) in [("HI MOM", "HI MUM"), ("HI MUM", "HI MOM")] {
     edit_to(tab, sentence, wording)
     wait(200ms)
-    expect tab.texts(css(".tally dd"))[0] == "0" and word_in_hand(tab) == "" and has_no_history(tab)
+    expect tries(tab) == 0 and word_in_hand(tab) == "" and has_no_history(tab)
   }
 }
 
@@ -196,17 +185,12 @@ test "the edit has the word that another tab added, and that tab is left with no
   expect target_shown(other) == "HIMOM" and lesson_shown(other) == "" and has_no_history(other)
 }
 
-fn store_as_another_tab(tab: BrowserTab, progress: Progress, is_heard: Bool) {
-  tab.store(:local, "progress", json.encode(progress), is_heard: is_heard)
-}
-
 test "the edit is made to a save that this tab slept through" {
   tab = tab_on_hi_mom("HIM")
   start_edit(tab, "HI MOM", "HI MUM")
-  var newer = saved_in(tab)
-  newer.record(Lesson("HI MOM", ["HIM", "SKI"]))
+  var newer = saved_with(tab, "HI MOM", "HIM SKI")
   newer.record(built_in()[0].coach)
-  store_as_another_tab(tab, newer, false)
+  another_tab_saves(tab, newer, is_heard: false)
   tab.click("Save")
   expect target_shown(tab) == "HIMUM" and lesson_shown(tab) == "HIM SKI" and has_no_history(tab)
   expect saved_in(tab).by_target.keys() == ["HI MUM", "THE CAT SAT"]
@@ -221,7 +205,7 @@ test "the text stays if another tab has removed the sentence, or written the new
   start_edit(tab, "HI MOM", "hi mum")
   var newer = saved_in(tab)
   if is_removed { newer.forget("HI MOM") } else { newer.record(Lesson("HI MUM", ["GUM"])) }
-  store_as_another_tab(tab, newer, is_heard)
+  another_tab_saves(tab, newer, is_heard: is_heard)
   tab.press("enter")
   expect_refusal(
     tab,
@@ -254,7 +238,7 @@ test "the edited sentence doesn't get the history of one that another tab remove
   teach(tab, "HIM")
   var newer = saved_in(tab)
   newer.forget("HI MUM")
-  store_as_another_tab(tab, newer, false)
+  another_tab_saves(tab, newer, is_heard: false)
   edit_to(tab, "HI MOM", "HI MUM")
   expect tab.count(css("dialog")) == 0 and lesson_shown(tab) == "HIM" and has_no_history(tab)
 }
@@ -286,7 +270,7 @@ test "an edit that wasn't saved never erases what another tab saves" {
   tab.set_storage_full(true)
   edit_to(tab, "HI MOM", "HI MUM")
   tab.set_storage_full(false)
-  store_as_another_tab(tab, newer, each(false, true))
+  another_tab_saves(tab, newer, is_heard: each(false, true))
   tab.click("Save")
   expect saved_in(tab).lesson("THE CAT SAT") == built_in()[0].coach
   expect saved_in(tab).by_target.keys() == ["HI MUM", "THE CAT SAT"] and lesson_shown(tab) == "HIM"
@@ -319,14 +303,6 @@ test "Edit on a second sentence drops what was typed for the first" {
   tab.click("Edit GO ON")
   expect own_targets(tab) == "HI MOM" and tab.value(css(".editor input")) == "GO ON"
   expect tab.is_focused("New wording for GO ON")
-}
-
-fn phone_tab() -> BrowserTab {
-  tab = open_blank_tab()
-  tab.add_touch_screen()
-  tab.resize(375, 667)
-  tab.visit("/")
-  tab
 }
 
 // The dialog scrolls, so it can hide what's within the window.
@@ -369,10 +345,10 @@ test "the text box keeps the focus and stays in view when another tab removes it
   var progress = Progress {}
   for size in 1..=12 { progress.keep_target("O".repeat(size)) }
   tab = phone_tab()
-  store_as_another_tab(tab, progress, true)
+  another_tab_saves(tab, progress)
   start_edit(tab, "O", "OH")
   progress.forget("O")
-  store_as_another_tab(tab, progress, true)
+  another_tab_saves(tab, progress)
   expect tab.is_focused("New wording for O")
   expect_editor_in_view(tab)
   tab.tap("Cancel")

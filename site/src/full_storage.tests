@@ -1,9 +1,10 @@
 // A change that the page shows is either saved, or the page says that it isn't.
-import json
 import random
 import test_tabs { BrowserTab, css, open_tab, wait }
-import ./helpers { edit_to, has_no_history, lesson_shown, own_targets, saved_in, teach, write }
-import ./lesson { Lesson }
+import ./helpers {
+  agree, another_tab_saves, edit_to, fraction_shown, has_no_history, lesson_shown, own_targets,
+  saved_in, saved_with, tab_on_hi_mom, teach, with_kiwi, write,
+}
 import ./word_list { all_words }
 
 with test_tabs
@@ -18,9 +19,7 @@ fn clashes_shown(tab: BrowserTab) -> Int {
 
 // HI MOM has HIM, which is saved, and SKI, which isn't. The storage is still full.
 fn tab_with_ski_unsaved() -> BrowserTab {
-  tab = open_tab("/")
-  write(tab, "HI MOM")
-  teach(tab, "HIM")
+  tab = tab_on_hi_mom("HIM")
   tab.set_storage_full(true)
   teach(tab, "SKI")
   expect says_unsaved(tab)
@@ -34,14 +33,13 @@ test "once there's room, a tab saves its work beside another tab's" {
   tab.set_storage_full(false)
   teach(open_tab("/"), "BAT")
   teach(tab, "MOO ROOM MUD HUM HID KIWI")
-  eight = "HIM SKI MOO ROOM MUD HUM HID KIWI"
-  expect not says_unsaved(tab) and clashes_shown(tab) == 0 and lesson_shown(tab) == eight
-  expect tab.texts(css(".fraction > span")) == ["3", "/", "4,000"]
-  expect saved_in(tab).lesson("HI MOM").words.join(" ") == eight
+  expect not says_unsaved(tab) and clashes_shown(tab) == 0 and lesson_shown(tab) == with_kiwi
+  expect fraction_shown(tab) == "3/4,000"
+  expect saved_in(tab).lesson("HI MOM").words.join(" ") == with_kiwi
 
   edit_to(tab, "HI MOM", "HI MUM")
   tab.reload()
-  expect lesson_shown(tab) == eight and tab.texts(css(".fraction > span")) == ["3", "/", "2,000"]
+  expect lesson_shown(tab) == with_kiwi and fraction_shown(tab) == "3/2,000"
   tab.visit("/")
   expect lesson_shown(tab) == "BAT"
 }
@@ -169,9 +167,7 @@ test "each change is saved or said not to be, and only gives way, with a word, t
       target = targets[rng.below(targets.size)]
       is_overruled = due.get(target) != words_saved(tab).get(target)
       due[target] = [all_words[100 + at]]
-      var newer = saved_in(tab)
-      newer.record(Lesson(target, due[target]))
-      tab.store(:local, "progress", json.encode(newer), is_heard: rng.below(2) == 0)
+      another_tab_saves(tab, saved_with(tab, target, due[target][0]), is_heard: rng.below(2) == 0)
     }
 
     before = words_saved(tab)
@@ -190,7 +186,7 @@ test "each change is saved or said not to be, and only gives way, with a word, t
       }
       :remove_sentence if can_remove => {
         tab.click("Remove {sentence}")
-        if tab.count(css(".confirm")) > 0 { tab.click(css(".confirm button", text: "Remove")) }
+        if tab.count(css(".confirm")) > 0 { agree(tab) }
         tab.click("Close")
         due.retain((target, _) => target != sentence)
         if playing == sentence { playing = targets[0] }

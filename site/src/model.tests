@@ -1,9 +1,11 @@
 // Compares the whole page with a plain model of the spec, which shares no code with it.
 import big { Nat }
-import json
 import random
 import test_tabs { BrowserTab, css, open_tab }
-import ./helpers { card, edit_to, lesson_shown, pick_up, saved_in, teach, text_of, width_shown }
+import ./helpers {
+  another_tab_saves, card, edit_to, lesson_shown, pick_up, saved_in, target_shown, teach, text_of,
+  width_shown,
+}
 import ./progress { Notes, Progress }
 import ./puzzle { built_in }
 import ./targets { puzzle_for }
@@ -96,7 +98,7 @@ fn expect_wait(tab: BrowserTab, target: Str, words: [Text], coach_words: [Text])
 }
 
 fn expect_steps(tab: BrowserTab, target: Str, words: [Text]) {
-  expect tab.texts(css(".key")).join("") == target.replace(" ", "")
+  expect target_shown(tab) == target.replace(" ", "")
   expect tab.texts(css(".step")) == model_pairs([target]).map(pair => {
     (times, out_of) = model_chance(pair, words)
     if times == 0 { "0" } else { "{times}/{out_of}" }
@@ -215,9 +217,9 @@ test "the page agrees with the model when any one of the coach's words is swappe
   for place in 0..8 {
     var words = copy coach.words
     words[place] = others[rng.below(others.size)]
-    tab.store(:local, "progress", json.encode(Progress {
+    another_tab_saves(tab, Progress {
       by_target: Map.of([coach.target], target => (target, Notes { words })),
-    }))
+    })
 
     expect_page(tab, coach.target, words, coach.words)
   }
@@ -331,7 +333,7 @@ test "after each of a run of edits, the save, the page and the hint are the new 
   var progress = Progress {}
   progress.by_target[sentence] = notes
   tab = open_tab("/?say=hi+mom")
-  tab.store(:local, "progress", json.encode(progress))
+  another_tab_saves(tab, progress)
   tab.click("Ask the old coach")
 
   for wording in ["HI TOM", "HI MUM", "MOM HI", "HI GUM", "THORNIGHT CLOUDEER SWAMP", "HID HIM"] {

@@ -1,19 +1,12 @@
 // What's shown of the monkey's typing.
-import json
 import test_tabs { BrowserTab, css, open_tab, wait }
-import ./helpers { teach, text_of, write }
+import ./helpers { another_tab_saves, teach, text_of, type_page, write }
 import ./lesson { Lesson }
 import ./masking { masked_words }
 import ./progress { Progress }
 import ./search { propose_words }
 
 with test_tabs
-
-fn type_page(tab: BrowserTab) -> List<Text> {
-  tab.click("Type one page")
-  wait(3s)
-  tab.texts(css(".paper .attempt"))
-}
 
 // The words of the page's text and of its labels.
 fn words_shown(tab: BrowserTab) -> Set<Text> {
@@ -69,7 +62,7 @@ test "a listed word is all stars, in a near miss or any other try, unless it's t
     tab = open_tab("/?say={target}", browser: target)
     var progress = Progress {}
     progress.record(Lesson(target, lesson))
-    tab.store(:local, "progress", json.encode(progress))
+    another_tab_saves(tab, progress)
     is_own = target.words().list().has(word)
     due: Text = if is_own { word } else { "*".repeat(word.size) }
     var has_appeared = false

@@ -1,6 +1,7 @@
-import json
 import test_tabs { css, open_tab, role, wait }
-import ./helpers { lesson_shown, target_shown, teach, text_of, write }
+import ./helpers {
+  another_tab_saves, lesson_shown, own_targets, target_shown, teach, text_of, write,
+}
 import ./progress { Progress }
 import ./puzzle { built_in }
 
@@ -49,8 +50,7 @@ test "bananas are kept for the best lesson, and added up over the targets" {
 
 test "a sentence of one's own is refused with a reason, or played and then listed" {
   tab = open_tab("/")
-  tab.click("Targets")
-  tab.click("Coach it")
+  write(tab, "")
   expect tab.texts(role(:alert)) == ["Write a few words first."]
   tab.type("Or write your own", "Iraq")
   expect tab.count(css(".problem")) == 0
@@ -69,12 +69,10 @@ test "a sentence of one's own is refused with a reason, or played and then liste
 
 test "a sentence of one's own is kept even before it has a practice word" {
   tab = open_tab("/")
-  tab.click("Targets")
-  tab.type("Or write your own", "Hi, Mom!")
-  tab.click("Coach it")
+  write(tab, "Hi, Mom!")
   tab.visit("/")
   tab.click("Targets")
-  expect tab.texts(css(".targets strong"))[9..] == ["HI MOM"]
+  expect own_targets(tab) == "HI MOM"
 }
 
 test "a link to a sentence that can't be a target says so, and offers the first" {
@@ -108,7 +106,7 @@ test "every built-in target's bananas count toward the harvest" {
   tab = open_tab("/")
   var progress = Progress {}
   for puzzle in built_in() { progress.record(puzzle.coach) }
-  tab.store(:local, "progress", json.encode(progress))
+  another_tab_saves(tab, progress)
   expect text_of(tab, ".harvest") == "27 of 27"
   tab.click("Targets")
   expect tab.count(css(".targets .earned")) == 27

@@ -1,5 +1,5 @@
 import test_tabs { css, open_tab, role }
-import ./helpers { lesson_shown, teach, text_of }
+import ./helpers { another_tab_saves, lesson_shown, saved_with, teach, text_of, was_refused }
 
 with test_tabs
 
@@ -52,13 +52,12 @@ test "the game can be played when nothing can be saved" {
 test "a tab that slept through another's changes doesn't wipe them out" {
   tab = open_tab("/")
   teach(tab, "BAT")
-  newer = `{"by_target":{"THE CAT SAT":{"words":["BAT","CAKE","SAME"]}}}`
   tab.hide()
-  tab.store(:local, "progress", newer, is_heard: false)
+  another_tab_saves(tab, saved_with(tab, "THE CAT SAT", "BAT CAKE SAME"), is_heard: false)
   tab.show()
   tab.click("Add THAT")
   expect lesson_shown(tab) == "BAT CAKE SAME"
-  expect tab.has_text(css(".toast"), "The lesson had been changed in another tab.")
+  expect was_refused(tab)
   tab.click("Add THAT")
   expect lesson_shown(tab) == "BAT CAKE SAME THAT"
 }

@@ -1,17 +1,15 @@
 // Taking a sentence of one's own off the list of targets.
-import json
-import test_tabs { BrowserTab, css, open_blank_tab, open_tab }
-import ./helpers { lesson_shown, own_targets, saved_in, target_shown, teach, text_of, write }
+import test_tabs { BrowserTab, css, open_tab }
+import ./helpers {
+  agree, another_tab_saves, good_lesson, lesson_shown, own_targets, phone_tab, saved_in, saved_with,
+  tab_on_hi_mom, target_shown, teach, text_of, write,
+}
 import ./progress { Notes, Progress }
 import ./puzzle { built_in }
 
 with test_tabs
 
-const good_lesson = "BAT CAKE CAME HEAT SAFE SAME THAT THEM"
-
 fn question(tab: BrowserTab) -> Text { text_of(tab, ".confirm h2") }
-
-fn agree(tab: BrowserTab) { tab.click(css(".confirm button", text: "Remove")) }
 
 test "a sentence with no words goes at once, and for good" {
   tab = open_tab("/")
@@ -50,9 +48,7 @@ test "a sentence with words goes only if the player agrees, and then starts afre
 }
 
 test "a best lesson is asked about even after Clear, and doesn't come back with its sentence" {
-  tab = open_tab("/")
-  write(tab, "HI MOM")
-  teach(tab, "HIM TAXI MOON FROM DO GO BE AN")
+  tab = tab_on_hi_mom("HIM TAXI MOON FROM DO GO BE AN")
   tab.click("Clear")
   expect tab.is_visible("Restore my best")
   tab.click("Targets")
@@ -77,9 +73,7 @@ test "removing a sentence that isn't being played leaves the page, and the other
 
 test "Remove works from the keyboard, and leaves the focus in the list" {
   words = each("", "HIM")
-  tab = open_tab("/")
-  write(tab, "HI MOM")
-  teach(tab, words)
+  tab = tab_on_hi_mom(words)
   tab.click("Targets")
   tab.focus(css(".own a"))
   for _ in 0..2 { tab.press("tab") }
@@ -99,11 +93,8 @@ test "Remove works by touch on a small phone, and covers none of a long sentence
   long = "O".repeat(24)
   var progress = Progress {}
   progress.by_target[long] = Notes { words: ["BAT"] }
-  tab = open_blank_tab()
-  tab.add_touch_screen()
-  tab.resize(320, 640)
-  tab.visit("/")
-  tab.store(:local, "progress", json.encode(progress))
+  tab = phone_tab(width: 320, height: 640)
+  another_tab_saves(tab, progress)
   tab.tap("Targets")
   expect not tab.bounding_box("Remove {long}").overlaps(tab.bounding_box(css(".own strong")))
   expect not tab.overflows_horizontally(css(".picker"))
@@ -115,9 +106,7 @@ test "Remove works by touch on a small phone, and covers none of a long sentence
 
 test "what another tab has just saved outlasts a removal, even if this one hasn't heard of it" {
   (words, is_heard) = (each("", "HIM"), each(false, true))
-  tab = open_tab("/")
-  write(tab, "HI MOM")
-  teach(tab, words)
+  tab = tab_on_hi_mom(words)
   tab.click("Targets")
 
   // The other tab saves just before the last press, so any question is already open.
@@ -125,7 +114,7 @@ test "what another tab has just saved outlasts a removal, even if this one hasn'
   var newer = saved_in(tab)
   newer.record(built_in()[0].coach)
   newer.by_target["GO ON"] = Notes { words: ["GOT"], best_words: ["GONE"] }
-  tab.store(:local, "progress", json.encode(newer), is_heard: is_heard)
+  another_tab_saves(tab, newer, is_heard: is_heard)
   if words != "" { agree(tab) } else { tab.click("Remove HI MOM") }
 
   expect saved_in(tab).by_target == newer.by_target.filter((target, _) => target != "HI MOM")
@@ -137,7 +126,7 @@ test "a tab that slept through a sentence's first word still asks" {
   tab = open_tab("/")
   write(tab, "HI MOM")
   tab.click("Targets")
-  tab.store(:local, "progress", `{"by_target":{"HI MOM":{"words":["HIM"]}}}`, is_heard: false)
+  another_tab_saves(tab, saved_with(tab, "HI MOM", "HIM"), is_heard: false)
   tab.click("Remove HI MOM")
   expect question(tab) == "Remove HI MOM?"
   tab.click("Cancel")
@@ -147,7 +136,7 @@ test "a tab that slept through a sentence's first word still asks" {
 test "a tab that slept through a removal doesn't bring the old lesson back" {
   tab = open_tab("/?say=hi+mom")
   teach(tab, "HIM")
-  tab.store(:local, "progress", json.encode(Progress {}), is_heard: false)
+  another_tab_saves(tab, Progress {}, is_heard: false)
   teach(tab, "MOON")
   expect lesson_shown(tab) == "" and saved_in(tab).by_target.is_empty()
 }

@@ -1,6 +1,6 @@
+import ./helpers { with_kiwi }
 import ./targets { puzzle_for }
 
-const with_kiwi = "HIM SKI MOO ROOM MUD HUM HID KIWI"
 const with_gum = "HIM SKI MOO ROOM MUD HUM HID GUM"
 
 fn notes_of(words: Str, best_words: Str) -> Notes {

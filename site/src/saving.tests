@@ -2,7 +2,7 @@
 import json
 import random
 import test_tabs { BrowserTab, css, open_tab, role }
-import ./helpers { lesson_shown, saved_in, text_of }
+import ./helpers { another_tab_saves, lesson_shown, own_targets, saved_in, text_of, write }
 import ./lesson { Lesson, words_of }
 import ./progress { Progress }
 import ./puzzle { built_in }
@@ -28,11 +28,7 @@ const sentences: List<Text> = ["HI MOM", "GO ON"]
 
 fn make_move(tab: BrowserTab, move: Move, sentence: Str) {
   match move {
-    :write_sentence => {
-      tab.click("Targets")
-      tab.type("Or write your own", sentence)
-      tab.click("Coach it")
-    }
+    :write_sentence => write(tab, sentence)
     :add_word => {
       tab.click(css("#offer-{tab.texts(css(".bank .word-card:not(.chosen, .held) .letters"))[0]}"))
       if tab.is_visible("Cancel") { tab.click(css(".tray li:first-child button")) }
@@ -63,13 +59,13 @@ test "every sentence that's written is kept, and no word goes without having bee
   progress.record(built_in()[0].coach)
   progress.record(Lesson(playing, words_of("BAT DO")))
   tab = open_tab("/")
-  tab.store(:local, "progress", json.encode(progress))
+  another_tab_saves(tab, progress)
 
   for at, turn in turns {
     if turn.oversleeps {
       progress = saved_in(tab)
       progress.record(Lesson(playing, [all_words[at]] + progress.lesson(playing).words))
-      tab.store(:local, "progress", json.encode(progress), is_heard: false)
+      another_tab_saves(tab, progress, is_heard: false)
     }
 
     seen = words_of(lesson_shown(tab))
@@ -87,7 +83,7 @@ test "every sentence that's written is kept, and no word goes without having bee
 
   tab.visit("/")
   tab.click("Targets")
-  expect tab.texts(css(".targets strong"))[built_in().size..] == written
+  expect own_targets(tab) == written.join(" | ")
 }
 
 fn says_save_is_unreadable(tab: BrowserTab) -> Bool {

@@ -1,6 +1,5 @@
-import json
 import test_tabs { BrowserTab, css, open_tab }
-import ./helpers { is_in_window, lesson_shown, teach, text_of }
+import ./helpers { another_tab_saves, fraction_shown, is_in_window, lesson_shown, teach, text_of }
 import ./progress { Progress }
 import ./puzzle { built_in }
 
@@ -50,7 +49,7 @@ test "a denominator too long for a machine integer is shown in full" {
   teach(tab, "OX ZOO ON OF OR OLD OWL OAK")
 
   // ␣O is 7/8, and the 23 OOs and O␣ are each 1/9.
-  expect text_of(tab, ".fraction > span") == "7 | / | 638,131,544,614,980,078,906,888"
+  expect fraction_shown(tab) == "7/638,131,544,614,980,078,906,888"
   expect text_of(tab, ".headline") == "about 1 in 91.2 sextillion"
   expect text_of(tab, ".outlook")
     == "On average, it takes 91.2 sextillion tries. "
@@ -62,8 +61,7 @@ test "a numerator too long for a machine integer is shown in full" {
   teach(tab, "OX ZOO MOO TOO BOOK COOK FOOD GOOD")
 
   // ␣O is 1/8, each of the 23 OOs is 7/15, and O␣ is 3/15.
-  expect text_of(tab, ".fraction > span")
-    == "27,368,747,340,080,916,343 | / | 44,890,965,856,075,286,865,234,375,000"
+  expect fraction_shown(tab) == "27,368,747,340,080,916,343/44,890,965,856,075,286,865,234,375,000"
 
   // 27 to the 25th power is 6.083 × 10^35.
   expect text_of(tab, ".untrained") == "Hitting keys blindly, it's about 1 in 608 decillion."
@@ -78,7 +76,7 @@ test "on a laptop, the monkey can be set typing without scrolling, for each buil
     tab.visit("/?say={puzzle.target().replace(" ", "+")}")
     expect lesson_shown(tab) == "" and is_in_window(tab, "Set the monkey typing", 1366.0, 768.0)
     progress.record(puzzle.coach)
-    tab.store(:local, "progress", json.encode(progress))
+    another_tab_saves(tab, progress)
     expect lesson_shown(tab) == puzzle.coach.words.join(" ")
     expect is_in_window(tab, "Set the monkey typing", 1366.0, 768.0)
   }

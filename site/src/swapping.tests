@@ -1,10 +1,9 @@
 // Swapping a word into a full lesson.
-import json
-import test_tabs { BrowserTab, css, open_blank_tab, open_tab, wait }
+import test_tabs { BrowserTab, css, open_tab, wait }
 import ./helpers {
-  card, first_try, is_in_window, lesson_shown, pick_up, saved_in, teach, text_of, word_in_hand,
+  another_tab_saves, card, first_try, fraction_shown, is_in_window, lesson_shown, phone_tab,
+  pick_up, saved_with, teach, text_of, tries, was_refused, word_in_hand,
 }
-import ./lesson { Lesson, words_of }
 
 with test_tabs
 
@@ -47,11 +46,11 @@ test "clicking a card swaps it, and the new word takes its place" {
   expect text_of(tab, ".harvest") == "1 of 27"
   tab.click("Pick up SAME")
   tab.click(card("CATCH"))
-  expect text_of(tab, ".fraction > span") == "1 | / | 24,192"
+  expect fraction_shown(tab) == "1/24,192"
   expect text_of(tab, ".harvest") == "2 of 27" and word_in_hand(tab) == ""
   tab.click("Pick up THEM")
   tab.click(card("CASE"))
-  expect text_of(tab, ".fraction > span") == "5 | / | 43,904"
+  expect fraction_shown(tab) == "5/43,904"
   expect text_of(tab, ".harvest") == "3 of 27"
   tab.reload()
   expect lesson_shown(tab) == "THAT CAKE SAFE HEAT CAME CARE THEM SAME"
@@ -76,12 +75,12 @@ test "an impossible lesson's swaps go by missing pairs, and a worse one can be m
 test "a swap is judged by its exact odds, and not by its rounded figure" {
   tab = open_tab("/?say=monkey+see+monkey+do")
   teach(tab, "BEE DONKEY KEY TAKE MONK MOUSE SEA SO")
-  expect text_of(tab, ".fraction > span") == "9 | / | 39,337,984"
+  expect fraction_shown(tab) == "9/39,337,984"
   expect text_of(tab, ".headline") == "about 1 in 4.4 million"
   pick_up(tab, "DOG")
   expect cards_shown(tab)[3] == "TAKE: about 1 in 4.4 million, worse, best"
   tab.click(card("TAKE"))
-  expect text_of(tab, ".fraction > span") == "1 | / | 4,374,000"
+  expect fraction_shown(tab) == "1/4,374,000"
 }
 
 test "a word that's put down leaves the lesson and the save as they were" {
@@ -151,21 +150,19 @@ test "the monkey types on while a word is in hand, and starts over at the swap" 
   wait(300ms)
   tab.click("Pick up SAME")
   wait(5s)
-  expect tab.texts(css(".tally dd"))[0] == "80"
+  expect tries(tab) == 80
   tab.click(card("CATCH"))
-  expect tab.texts(css(".tally dd"))[0] == "0"
+  expect tries(tab) == 0
 }
 
 test "a swap in a tab that slept through a change is refused" {
   tab = open_tab("/")
   teach(tab, first_try)
   tab.click("Pick up SAME")
-  var newer = saved_in(tab)
-  newer.record(Lesson("THE CAT SAT", words_of("BAT CATCH")))
-  tab.store(:local, "progress", json.encode(newer), is_heard: false)
+  another_tab_saves(tab, saved_with(tab, "THE CAT SAT", "BAT CATCH"), is_heard: false)
   tab.click(card("CATCH"))
   expect lesson_shown(tab) == "BAT CATCH" and word_in_hand(tab) == ""
-  expect tab.has_text(css(".toast"), "The lesson had been changed in another tab.")
+  expect was_refused(tab)
 }
 
 test "the keyboard goes to the cards with the word, and back to the list without it" {
@@ -185,10 +182,7 @@ test "the keyboard goes to the cards with the word, and back to the list without
 
 test "on a small phone, tapping a word brings the cards and Cancel into view" {
   set_time_limit(120s)
-  tab = open_blank_tab()
-  tab.add_touch_screen()
-  tab.resize(375, 667)
-  tab.visit("/")
+  tab = phone_tab()
   teach(tab, first_try)
   tab.scroll_by(css(".finder"), 0.0, 600.0)
   wait(1s)
@@ -207,9 +201,7 @@ test "on a small phone, tapping a word brings the cards and Cancel into view" {
 
 test "Cancel fits beside the other buttons on the narrowest phones" {
   set_time_limit(120s)
-  tab = open_blank_tab()
-  tab.add_touch_screen()
-  tab.visit("/")
+  tab = phone_tab()
   teach(tab, first_try)
   tab.click("Pick up SAME")
   tab.click(card("THAT"))

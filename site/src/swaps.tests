@@ -1,3 +1,4 @@
+import ./helpers { good_lesson }
 import ./lesson { words_of }
 import ./wording { odds_summary }
 
@@ -12,7 +13,7 @@ test "of swaps that tie, the best drops the earliest word" {
 }
 
 test "a best swap is named even if all are worse" {
-  swaps = swaps_of("THE CAT SAT", "BAT CAKE CAME HEAT SAFE SAME THAT THEM", "ZOO")
+  swaps = swaps_of("THE CAT SAT", good_lesson, "ZOO")
   expect swaps.all(swap => swap.verdict == :worse) and best_of(swaps)?.drop == "CAKE"
 }
 
@@ -25,7 +26,6 @@ test "where every swap is impossible, the best has the fewest missing pairs" {
 }
 
 test "a word that the rules refuse has no swaps" {
-  swaps =
-    swaps_of("THE CAT SAT", "BAT CAKE CAME HEAT SAFE SAME THAT THEM", each("CAT", "SAME", "XQ"))
+  swaps = swaps_of("THE CAT SAT", good_lesson, each("CAT", "SAME", "XQ"))
   expect swaps.is_empty() and best_of(swaps) is none
 }

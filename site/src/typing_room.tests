@@ -1,15 +1,9 @@
 import test_tabs { BrowserTab, becomes_true, css, open_tab, wait }
-import ./helpers { teach, text_of }
+import ./helpers { fraction_shown, good_lesson, teach, text_of, tries, type_page }
 import ./pairs { distinct }
 import ./proofreading { count_slips }
 
 with test_tabs
-
-const good_lesson = "BAT CAKE CAME HEAT SAFE SAME THAT THEM"
-
-fn tries(tab: BrowserTab) -> Int {
-  tab.texts(css(".tally dd"))[0].replace(",", "").to_int() else panic("the tries are a number")
-}
 
 fn words_in_place(typed: Text) -> List<Text> {
   var found = List<Text>()
@@ -24,18 +18,14 @@ test "an untaught monkey can't type, and one that lacks a pair can only babble" 
   expect tab.is_disabled("Type one page") and tab.is_disabled("Type until it's right")
   teach(tab, "SAD")
   expect tab.is_disabled("Type until it's right")
-  tab.click("Type one page")
-  wait(3s)
-  expect tab.texts(css(".paper .attempt")) == List.filled(80, "SAD SAD SAD")
+  expect type_page(tab) == List.filled(80, "SAD SAD SAD")
   expect text_of(tab, ".tally dd") == "80 | 0 | 0 | 0.00"
 }
 
 test "the highlights and the tally agree with what's on the page" {
   tab = open_tab("/")
   teach(tab, good_lesson)
-  tab.click("Type one page")
-  wait(3s)
-  typed = tab.texts(css(".paper .attempt"))
+  typed = type_page(tab)
   near = typed.filter(text => count_slips(text, "THE CAT SAT", 3) is some(1..=3))
   expect near.size > 0 and tab.texts(css(".paper .near-miss")) == near
   expect text_of(tab, ".tally dd") == "80 | {near.size} | 0 | 0.01"
@@ -50,8 +40,7 @@ test "the highlights and the tally agree with what's on the page" {
   expect text_of(tab, ".outlook")
     == "On average, it takes 5,444 tries. That's under a minute at 100,000 tries a second."
 
-  tab.click("Type one page")
-  wait(3s)
+  _ = type_page(tab)
   expect tries(tab) == 160 and text_of(tab, ".page-number") == "Page 2"
   expect tab.texts(css(".tally dd"))[1] == "{near.size + tab.count(css(".paper .near-miss"))}"
 
@@ -135,9 +124,7 @@ test "each run types new tries, even after a reload" {
   var pages = Set<List<Text>>()
   for run in 0..3 {
     if run == 2 { tab.reload() }
-    tab.click("Type one page")
-    wait(3s)
-    pages.add(tab.texts(css(".paper .attempt")))
+    pages.add(type_page(tab))
   }
 
   expect pages.size == 3 and pages.all(page => page.size == 80)
@@ -146,9 +133,7 @@ test "each run types new tries, even after a reload" {
 test "a long target gets tries of its own length, from all eight words" {
   tab = open_tab("/?say=the+quick+brown+fox")
   teach(tab, "AGE BOX BRICK BROW DOWN FOAM QUIZ THEM")
-  tab.click("Type one page")
-  wait(3s)
-  typed = tab.texts(css(".paper .attempt"))
+  typed = type_page(tab)
   expect typed.size == 80 and typed.all(text => text.words().list().size == 4)
 
   // Each of the words has a pair that none of the others teaches.
@@ -160,8 +145,7 @@ test "a long target gets tries of its own length, from all eight words" {
 test "the old pages don't come back when a change to the lesson is undone" {
   tab = open_tab("/")
   teach(tab, "SAD")
-  tab.click("Type one page")
-  wait(3s)
+  _ = type_page(tab)
   expect tries(tab) == 80
   teach(tab, "THAT")
   tab.click("Remove THAT")
@@ -184,8 +168,7 @@ test "a monkey stops when a second tab changes its lesson, even to no words at a
 test "the closest calls are the first five different ones, where all are as close" {
   tab = open_tab("/?say=cat")
   teach(tab, "BAT HAT MAT OAT RAT SAT")
-  tab.click("Type one page")
-  wait(3s)
+  _ = type_page(tab)
   different = distinct(tab.texts(css(".paper .near-miss")))
   expect different.size == 6 and tab.texts(css(".closest .attempt")) == different[..5]
 }
@@ -195,7 +178,7 @@ test "a wait of years is called that, and its target a long shot" {
   tab = open_tab("/?say=See+you+later,+alligator")
   expect text_of(tab, ".ends span") == "impossible | a long shot"
   teach(tab, "AERIAL LLAMA GATE STORY SEED LIGHT YOUR MENU")
-  expect text_of(tab, ".fraction > span") == "1 | / | 10,616,832,000,000"
+  expect fraction_shown(tab) == "1/10,616,832,000,000"
   expect text_of(tab, ".outlook")
     == "On average, it takes 10.6 trillion tries. That's 3.4 years at 100,000 tries a second."
   expect tab.count(css(".meter .earned")) == 3 and tab.is_enabled("Type until it's right")
@@ -204,7 +187,7 @@ test "a wait of years is called that, and its target a long shot" {
 test "a wait of minutes is plausible" {
   tab = open_tab("/?say=to+be+or+not+to+be")
   teach(tab, "BEE BELT NO NOR OLIVE PHOTO TOE TOO")
-  expect text_of(tab, ".fraction > span") == "729 | / | 53,687,091,200"
+  expect fraction_shown(tab) == "729/53,687,091,200"
   expect text_of(tab, ".outlook")
     == "On average, it takes 73.6 million tries. That's 12.3 minutes at 100,000 tries a second."
   expect text_of(tab, ".ends span") == "impossible | plausible"
@@ -214,7 +197,7 @@ test "a wait of hours is a long shot" {
   set_time_limit(120s)
   tab = open_tab("/?say=I+think+therefore+I+am")
   teach(tab, "ARE CHEFS INFORM INK JAM TAXI THIN WERE")
-  expect text_of(tab, ".fraction > span") == "1 | / | 905,969,664"
+  expect fraction_shown(tab) == "1/905,969,664"
   expect text_of(tab, ".outlook")
     == "On average, it takes 906 million tries. That's 2.5 hours at 100,000 tries a second."
   expect text_of(tab, ".ends span") == "impossible | a long shot"
@@ -223,7 +206,7 @@ test "a wait of hours is a long shot" {
 test "a wait of 32 seconds is under a minute, and goes with its lesson" {
   tab = open_tab("/?say=monkey+see+monkey+do")
   teach(tab, "BEE DONKEY KEY MONEY MONK MOUSE SEA SO")
-  expect text_of(tab, ".fraction > span") == "3 | / | 9,604,000"
+  expect fraction_shown(tab) == "3/9,604,000"
   expect text_of(tab, ".outlook")
     == "On average, it takes 3.2 million tries. That's under a minute at 100,000 tries a second."
   tab.click("Clear")

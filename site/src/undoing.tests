@@ -1,11 +1,11 @@
 // Undo and Redo, on the page.
-import json
 import test_tabs { BrowserTab, css, open_tab, wait }
 import ./helpers {
-  card, first_try, has_no_history, lesson_shown, pick_up, saved_in, teach, text_of, word_in_hand,
+  agree, another_tab_saves, card, first_try, fraction_shown, has_no_history, lesson_shown, pick_up,
+  saved_in, saved_with, tab_on_hi_mom, teach, text_of, tries, type_page, was_refused, word_in_hand,
   write,
 }
-import ./lesson { Lesson, words_of }
+import ./progress { Progress }
 
 with test_tabs
 
@@ -24,7 +24,7 @@ test "swaps are undone in order, the bananas stay, and a new step ends Redo" {
   expect lesson_shown(tab) == first_try and text_of(tab, ".harvest") == "3 of 27"
   expect tab.is_visible("Restore my best")
   tab.click("Redo")
-  expect text_of(tab, ".fraction > span") == "1 | / | 24,192" and tab.is_enabled("Redo")
+  expect fraction_shown(tab) == "1/24,192" and tab.is_enabled("Redo")
   tab.click("Remove HEAT")
   expect tab.is_disabled("Redo")
 }
@@ -68,11 +68,10 @@ test "an undo or a redo starts the monkey's pages over" {
   tab = open_tab("/")
   teach(tab, "SAD THAT")
   for button in ["Undo", "Redo"] {
-    tab.click("Type one page")
-    wait(3s)
-    expect tab.texts(css(".tally dd"))[0] == "80"
+    _ = type_page(tab)
+    expect tries(tab) == 80
     tab.click(button)
-    expect tab.texts(css(".tally dd"))[0] == "0"
+    expect tries(tab) == 0
   }
 }
 
@@ -90,16 +89,14 @@ test "each target has its own history, which survives a visit to another" {
 }
 
 test "a sentence that's removed and written again has no history" {
-  tab = open_tab("/")
-  write(tab, "HI MOM")
-  teach(tab, "HIM")
+  tab = tab_on_hi_mom("HIM")
 
   // With no words, it's removed unasked, and its lesson is the same before and after.
   is_cleared = each(false, true)
   if is_cleared { tab.click("Clear") }
   tab.click("Targets")
   tab.click("Remove HI MOM")
-  if not is_cleared { tab.click(css(".confirm button", text: "Remove")) }
+  if not is_cleared { agree(tab) }
   tab.click("Close")
   write(tab, "HI MOM")
   expect lesson_shown(tab) == "" and has_no_history(tab)
@@ -125,22 +122,12 @@ fn tab_with_two_histories() -> BrowserTab {
   tab
 }
 
-fn sleep_through(tab: BrowserTab, target: Str, words: Str) {
-  var newer = saved_in(tab)
-  newer.record(Lesson(target, words_of(words)))
-  tab.store(:local, "progress", json.encode(newer), is_heard: false)
-}
-
-fn was_refused(tab: BrowserTab) -> Bool {
-  tab.count(css(".toast"), showing: "The lesson had been changed in another tab.") == 1
-}
-
 test "another tab's change ends that target's history, and no other's" {
   tab = tab_with_two_histories()
   if each(false, true) {
     teach(open_tab("/"), "CAKE")
   } else {
-    sleep_through(tab, "THE CAT SAT", "BAT CAKE")
+    another_tab_saves(tab, saved_with(tab, "THE CAT SAT", "BAT CAKE"), is_heard: false)
     tab.click("Undo")
     expect was_refused(tab)
   }
@@ -162,7 +149,7 @@ test "a history doesn't come back when another tab undoes its own change" {
 
 test "a tab that wakes by changing one target forgets the history of another that it missed" {
   tab = tab_with_two_histories()
-  sleep_through(tab, "THE END", "AND BEND")
+  another_tab_saves(tab, saved_with(tab, "THE END", "AND BEND"), is_heard: false)
   tab.click("Undo")
   expect lesson_shown(tab) == "" and tab.is_enabled("Redo") and not was_refused(tab)
   tab.forward()
@@ -171,11 +158,9 @@ test "a tab that wakes by changing one target forgets the history of another tha
 
 test "neither Undo nor Redo brings back a sentence that another tab has removed" {
   (button, is_heard) = (each("Undo", "Redo"), each(false, true))
-  tab = open_tab("/")
-  write(tab, "HI MOM")
-  teach(tab, "HIM")
+  tab = tab_on_hi_mom("HIM")
   tab.click(if button == "Undo" { "Clear" } else { "Undo" })
-  tab.store(:local, "progress", `{"by_target":{}}`, is_heard: is_heard)
+  another_tab_saves(tab, Progress {}, is_heard: is_heard)
   if not is_heard {
     tab.click(button)
     expect was_refused(tab)
@@ -209,9 +194,7 @@ test "the keys undo and redo, wherever the last click left the focus" {
 }
 
 test "the keys leave the lesson alone while a dialog is open" {
-  tab = open_tab("/")
-  write(tab, "HI MOM")
-  teach(tab, "HIM MOON")
+  tab = tab_on_hi_mom("HIM MOON")
   tab.click("Undo")
   for presses in [["How it works"], ["Targets"], ["Targets", "Remove HI MOM"]] {
     for button in presses { tab.click(button) }
