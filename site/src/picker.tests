@@ -1,7 +1,5 @@
 import test_tabs { css, open_tab, role, wait }
-import ./helpers {
-  another_tab_saves, lesson_shown, own_targets, target_shown, teach, text_of, write,
-}
+import ./helpers { another_tab_saves, lesson_shown, own_targets, target_shown, teach, text_of, write }
 import ./progress { Progress }
 import ./puzzle { built_in }
 

@@ -1,8 +1,10 @@
 // Whatever a player makes is still there on their next visit, unless they took it away themselves.
-import json
+// saving_when_full.tests and saving_when_damaged.tests have the ways that saving can go wrong.
 import random
-import test_tabs { BrowserTab, css, open_tab, role }
-import ./helpers { another_tab_saves, lesson_shown, own_targets, saved_in, text_of, write }
+import test_tabs { BrowserTab, css, open_tab }
+import ./helpers {
+  another_tab_saves, lesson_shown, own_targets, saved_in, saved_with, teach, was_refused, write,
+}
 import ./lesson { Lesson, words_of }
 import ./progress { Progress }
 import ./puzzle { built_in }
@@ -10,7 +12,48 @@ import ./word_list { all_words }
 
 with test_tabs
 
-type Move =
+test "the lesson is still there after a reload, and in a second tab" {
+  tab = open_tab("/")
+  teach(tab, "THAT CAP")
+  tab.reload()
+  expect lesson_shown(tab) == "THAT CAP"
+  other = open_tab("/")
+  teach(other, "SAME")
+  teach(tab, "THEM")
+  expect lesson_shown(tab) == "THAT CAP SAME THEM" and lesson_shown(other) == lesson_shown(tab)
+}
+
+test "the best full lesson can be brought back after a worse one" {
+  tab = open_tab("/")
+  teach(tab, "THAT THEM CAKE CAME SAFE SAME BAT HEAT")
+  expect not tab.is_visible("Restore my best")
+  tab.click("Remove HEAT")
+  teach(tab, "DO")
+  tab.click("Restore my best")
+  expect lesson_shown(tab) == "THAT THEM CAKE CAME SAFE SAME BAT HEAT"
+}
+
+test "a short lesson isn't kept as the best, however good its odds are" {
+  tab = open_tab("/")
+  teach(tab, "THAT THEM CAKE SAME")
+  tab.click("Clear")
+  expect not tab.is_visible("Restore my best")
+}
+
+test "a tab that slept through another's changes doesn't wipe them out" {
+  tab = open_tab("/")
+  teach(tab, "BAT")
+  tab.hide()
+  another_tab_saves(tab, saved_with(tab, "THE CAT SAT", "BAT CAKE SAME"), is_heard: false)
+  tab.show()
+  tab.click("Add THAT")
+  expect lesson_shown(tab) == "BAT CAKE SAME"
+  expect was_refused(tab)
+  tab.click("Add THAT")
+  expect lesson_shown(tab) == "BAT CAKE SAME THAT"
+}
+
+pub type Move =
   | write_sentence
   | add_word
   | remove_word
@@ -26,7 +69,7 @@ data Turn { oversleeps: Bool, move: Move }
 
 const sentences: List<Text> = ["HI MOM", "GO ON"]
 
-fn make_move(tab: BrowserTab, move: Move, sentence: Str) {
+pub fn make_move(tab: BrowserTab, move: Move, sentence: Str) {
   match move {
     :write_sentence => write(tab, sentence)
     :add_word => {
@@ -84,50 +127,4 @@ test "every sentence that's written is kept, and no word goes without having bee
   tab.visit("/")
   tab.click("Targets")
   expect own_targets(tab) == written.join(" | ")
-}
-
-fn says_save_is_unreadable(tab: BrowserTab) -> Bool {
-  tab.texts(role(:alert)).has("Your saved lessons couldn't be read, so this is a fresh start.")
-}
-
-test "wherever a save is cut short, the page either has its bananas or says that it's lost" {
-  set_time_limit(120s)
-  var progress = Progress {}
-  progress.record(built_in()[0].coach)
-  whole = json.encode(progress)
-  tab = open_tab("/")
-  for lost in 0..=whole.size by 7 {
-    tab.store(:local, "progress", whole[..whole.size - lost])
-    tab.reload()
-    expect text_of(tab, ".harvest") == if lost == 0 { "3 of 27" } else { "0 of 27" }
-    expect says_save_is_unreadable(tab) == (lost > 0)
-  }
-}
-
-test "whatever the player does, the notice stays just as long as the unreadable text does" {
-  set_time_limit(120s)
-  damaged = each("", "null", `{"by_target":{"THE CAT SAT":{"words":[1]}}}`)
-  for move in Move.all {
-    for is_full in [false, true] {
-      tab = open_tab("/", browser: "{move.name} {is_full}")
-      tab.store(:local, "progress", damaged)
-      tab.reload()
-      tab.set_storage_full(is_full)
-      make_move(tab, move, "GO ON")
-      is_replaced = not is_full and move is :write_sentence | :add_word | :take_hint
-      expect says_save_is_unreadable(tab) == not is_replaced
-      expect tab.stored(:local, if is_replaced { "progress.unread" } else { "progress" }) == damaged
-      tab.close()
-    }
-  }
-}
-
-test "a tab that's open when the save is damaged says so, and saves what it still has" {
-  tab = open_tab("/")
-  tab.click("Add THAT")
-  tab.store(:local, "progress", "broken")
-  expect says_save_is_unreadable(tab) and lesson_shown(tab) == "THAT"
-  tab.click("Add CAKE")
-  expect not says_save_is_unreadable(tab)
-  expect saved_in(tab).lesson("THE CAT SAT").words == ["THAT", "CAKE"]
 }

@@ -1,4 +1,5 @@
-// A change that the page shows is either saved, or the page says that it isn't.
+// While the storage is full, a change that the page shows is either saved, or the page says that it
+// isn't.
 import random
 import test_tabs { BrowserTab, css, open_tab, wait }
 import ./helpers {
@@ -26,6 +27,13 @@ fn tab_with_ski_unsaved() -> BrowserTab {
   tab.click("Dismiss")
   expect not says_unsaved(tab)
   tab
+}
+
+test "the game can be played when nothing can be saved" {
+  tab = open_tab("/")
+  tab.set_storage_full(true)
+  teach(tab, "THAT CAP")
+  expect lesson_shown(tab) == "THAT CAP"
 }
 
 test "once there's room, a tab saves its work beside another tab's" {
