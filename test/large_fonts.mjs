@@ -1,6 +1,7 @@
 #!/usr/bin/env node
 // With any font from 16 to 24, in any window from 375 to 1,920 wide, the web is at least 280 pixels
-// wide and the page doesn't scroll sideways.
+// wide and the page doesn't scroll sideways. The panels get another column at widths that grow
+// with the font.
 import { expect, withTab } from "./support/chromium.mjs";
 
 function measure() {
@@ -49,8 +50,21 @@ async function expectEveryLayoutToFit(tab, widthsByFont) {
   }
 }
 
+async function expectColumns(tab, font, width, columns) {
+  await tab.setFontSize(font);
+  const [seen] = (await expectToFit(tab, font, width)).split(",");
+  expect(seen == columns, `there are ${seen} columns with font ${font} in a window of ${width}`);
+}
+
 await withTab(async (tab) => {
   await tab.play("THE CAT SAT", "BAT CAKE THEM SAME THEN SAFE COAT GOAT");
+  for (const [font, forTwo, forThree] of [[12, 720, 1180], [16, 720, 1180], [24, 1080, 1770]]) {
+    await expectColumns(tab, font, forTwo - 1, 1);
+    await expectColumns(tab, font, forTwo, 2);
+    await expectColumns(tab, font, forThree - 1, 2);
+    await expectColumns(tab, font, forThree, 3);
+  }
+
   for (const font of [16, 20, 24]) {
     await tab.setFontSize(font);
     for (const width of [375, 720, 1180, 1280, 1366, 1920]) await expectToFit(tab, font, width);

@@ -1,4 +1,4 @@
-import test_tabs { css, open_tab, wait }
+import test_tabs { BrowserTab, css, open_tab, wait }
 import ./helpers { fraction_shown, is_in_window, lesson_shown, target_shown, teach, text_of }
 
 with test_tabs
@@ -161,6 +161,54 @@ test "the coach suggests a word, then a swap, and then has nothing to add" {
   expect lesson_shown(tab) == "THAT THEM CAKE CAME SAFE HEAT SAME BAT"
   tab.click("Ask the old coach")
   expect tab.is_visible("“I have nothing left to teach you.”")
+}
+
+// Asks for a hint and takes it, and returns what it said.
+fn take_hint(tab: BrowserTab) -> Text {
+  tab.click("Ask the old coach")
+  hint = text_of(tab, ".advice")
+  tab.click(hint)
+  hint
+}
+
+test "of the coach's words that tie, a hint brings in the earliest" {
+  tab = open_tab("/?say=the+end")
+
+  // The second, third and seventh tie with other words.
+  for word in ["THEN", "AND", "ENGINE", "BAND", "EYE", "THEM", "BEND", "ENJOY"] {
+    expect take_hint(tab) == "Try {word}"
+    if word == "ENGINE" { expect fraction_shown(tab) == "1/162" }
+  }
+
+  expect fraction_shown(tab) == "9/1,792"
+}
+
+test "of the coach's swaps that tie, a hint makes the earliest" {
+  tab = open_tab("/?say=the+end")
+  teach(tab, "BAT CAKE DO GO THEM AND BOX QUIZ")
+
+  // The first four tie with other swaps.
+  for swap in [
+    "BAT for ENJOY", "DO for BEND", "GO for EYE", "BOX for THEN", "QUIZ for ENGINE",
+    "CAKE for BAND",
+  ] {
+    expect take_hint(tab) == "Swap {swap}"
+  }
+
+  expect lesson_shown(tab) == "ENJOY BAND BEND EYE THEM AND THEN ENGINE"
+  tab.click("Ask the old coach")
+  expect tab.is_visible("“I have nothing left to teach you.”")
+}
+
+test "a hint may lower the odds on the way to the coach's" {
+  tab = open_tab("/")
+  teach(tab, "BAT CAKE THEM SAME THEN SAFE COAT GOAT")
+  expect fraction_shown(tab) == "27/160,000"
+  for (swap, odds) in [
+    ("THEN for CAME", "81/501,760"), ("COAT for THAT", "81/490,000"), ("GOAT for HEAT", "9/49,000"),
+  ] {
+    expect take_hint(tab) == "Swap {swap}" and fraction_shown(tab) == odds
+  }
 }
 
 test "a hint is put away when the lesson changes" {

@@ -1,6 +1,10 @@
 // Editing a sentence of one's own, on the page.
 import test_tabs { BrowserTab, css, open_tab, role, wait }
-import ./helpers { another_tab_saves, card, edit_to, fraction_shown, has_no_history, is_in_window, lesson_shown, own_targets, phone_tab, pick_up, saved_in, saved_with, start_edit, tab_on_hi_mom, target_shown, teach, text_of, tries, with_kiwi, word_in_hand, write }
+import ./helpers {
+  another_tab_saves, card, edit_to, fraction_shown, has_no_history, is_in_window, lesson_shown,
+  own_targets, phone_tab, pick_up, saved_in, saved_with, start_edit, tab_on_hi_mom, target_shown,
+  teach, text_of, tries, with_kiwi, word_in_hand, write,
+}
 import ./lesson { Lesson }
 import ./progress { Progress }
 import ./puzzle { built_in }

@@ -2,7 +2,10 @@
 import big { Nat }
 import random
 import test_tabs { BrowserTab, css, open_tab }
-import ./helpers { another_tab_saves, card, edit_to, lesson_shown, pick_up, saved_in, target_shown, teach, text_of, width_shown }
+import ./helpers {
+  another_tab_saves, card, edit_to, lesson_shown, pick_up, saved_in, target_shown, teach, text_of,
+  width_shown,
+}
 import ./progress { Notes, Progress }
 import ./puzzle { built_in }
 import ./targets { puzzle_for }

@@ -1,5 +1,7 @@
 import test_tabs { css, open_tab, role, wait }
-import ./helpers { another_tab_saves, lesson_shown, own_targets, target_shown, teach, text_of, write }
+import ./helpers {
+  another_tab_saves, lesson_shown, own_targets, target_shown, teach, text_of, write,
+}
 import ./progress { Progress }
 import ./puzzle { built_in }
 
@@ -71,6 +73,32 @@ test "a sentence of one's own is kept even before it has a practice word" {
   tab.visit("/")
   tab.click("Targets")
   expect own_targets(tab) == "HI MOM"
+}
+
+test "writing a built-in target plays it, and doesn't make it one's own" {
+  tab = open_tab("/?say=the+end")
+  teach(tab, "THEM")
+  write(tab, "HI MOM")
+  expect target_shown(tab) == "HIMOM" and not tab.is_visible("Next target")
+  write(tab, "The end!")
+  expect target_shown(tab) == "THEEND" and lesson_shown(tab) == "THEM" and tab.is_enabled("Undo")
+  tab.click("Targets")
+  expect own_targets(tab) == "HI MOM"
+  tab.click("Close")
+  tab.click("Next target")
+  expect target_shown(tab) == "GOBANANAS"
+}
+
+test "a link's sentence becomes one's own at its first word, and stays so after Undo" {
+  tab = open_tab("/?say=hi+mom")
+  tab.click("Targets")
+  expect own_targets(tab) == "" and tab.stored(:local, "progress") is none
+  for (button, words) in [("Add HIM", "HIM"), ("Undo", "")] {
+    tab.click("Close")
+    tab.click(button)
+    tab.click("Targets")
+    expect lesson_shown(tab) == words and own_targets(tab) == "HI MOM"
+  }
 }
 
 test "a link to a sentence that can't be a target says so, and offers the first" {

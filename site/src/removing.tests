@@ -1,6 +1,9 @@
 // Taking a sentence of one's own off the list of targets.
 import test_tabs { BrowserTab, css, open_tab }
-import ./helpers { agree, another_tab_saves, good_lesson, lesson_shown, own_targets, phone_tab, saved_in, saved_with, tab_on_hi_mom, target_shown, teach, text_of, write }
+import ./helpers {
+  agree, another_tab_saves, good_lesson, lesson_shown, own_targets, phone_tab, saved_in, saved_with,
+  tab_on_hi_mom, target_shown, teach, text_of, write,
+}
 import ./progress { Notes, Progress }
 import ./puzzle { built_in }
 

@@ -3,7 +3,8 @@
 import random
 import test_tabs { BrowserTab, css, open_tab }
 import ./helpers {
-  another_tab_saves, lesson_shown, own_targets, saved_in, saved_with, teach, was_refused, write,
+  another_tab_saves, fraction_shown, lesson_shown, own_targets, saved_in, saved_with, teach,
+  text_of, was_refused, write,
 }
 import ./lesson { Lesson, words_of }
 import ./progress { Progress }
@@ -31,6 +32,22 @@ test "the best full lesson can be brought back after a worse one" {
   teach(tab, "DO")
   tab.click("Restore my best")
   expect lesson_shown(tab) == "THAT THEM CAKE CAME SAFE SAME BAT HEAT"
+}
+
+// The text is written out, so that a change to the format can't change the test too.
+test "a save that's in players' browsers opens, and is written back in the same form" {
+  kiwi = `["HIM","SKI","MOO","ROOM","MUD","HUM","HID","KIWI"]`
+  saved = `{"by_target":{"HI MOM":{"words":["HIM"],"best_words":`
+    + kiwi
+    + `},"THE END":`
+    + `{"words":[],"best_words":["AND","BAND","BEND","ENGINE","ENJOY","EYE","THEM","THEN"]}}}`
+  tab = open_tab("/")
+  tab.store(:local, "progress", saved)
+  tab.visit("/?say=hi+mom")
+  expect lesson_shown(tab) == "HIM" and text_of(tab, ".harvest") == "3 of 27"
+  tab.click("Restore my best")
+  expect fraction_shown(tab) == "3/4,000"
+  expect tab.stored(:local, "progress") == saved.replace(`["HIM"]`, kiwi)
 }
 
 test "a short lesson isn't kept as the best, however good its odds are" {

@@ -4,8 +4,9 @@ import random
 import test_tabs { BrowserTab, css, open_tab, wait }
 import ./helpers {
   agree, another_tab_saves, edit_to, fraction_shown, has_no_history, lesson_shown, own_targets,
-  saved_in, saved_with, tab_on_hi_mom, teach, with_kiwi, write,
+  saved_in, saved_with, tab_on_hi_mom, target_shown, teach, with_kiwi, write,
 }
+import ./progress { Progress }
 import ./word_list { all_words }
 
 with test_tabs
@@ -85,6 +86,43 @@ test "a target that isn't being played is named when its unsaved changes give wa
   expect saved_in(tab).lesson("THE CAT SAT").words == ["BAT"]
   tab.forward()
   expect lesson_shown(tab) == "HIM MUD" and has_no_history(tab)
+}
+
+test "one notice names every target that gives way, and stands for the refused Undo too" {
+  tab = tab_on_hi_mom("HIM")
+  write(tab, "GO ON")
+  teach(tab, "GOT")
+  tab.set_storage_full(true)
+  teach(tab, "GOLD")
+  tab.back()
+  teach(tab, "SKI")
+  tab.set_storage_full(false)
+  other = open_tab("/?say=hi+mom")
+  teach(other, "MUD")
+  other.visit("/?say=go+on")
+  teach(other, "NO")
+
+  tab.click("Undo")
+  expect tab.count(css(".toast")) == 1
+    and tab.is_visible(
+      "The lesson had been changed in another tab, so your unsaved changes to HI MOM and GO ON are gone."
+    )
+  expect lesson_shown(tab) == "HIM MUD" and has_no_history(tab)
+  expect saved_in(tab).lesson("GO ON").words == ["GOT", "NO"]
+}
+
+test "a sentence that another tab removed has no history when a tab with unsaved work rewrites it" {
+  tab = tab_on_hi_mom("HIM")
+  tab.click("Undo")
+  tab.back()
+  tab.set_storage_full(true)
+  teach(tab, "BAT")
+  tab.set_storage_full(false)
+  another_tab_saves(tab, Progress {})
+
+  // Its lesson is empty again, just as its history left it.
+  write(tab, "HI MOM")
+  expect target_shown(tab) == "HIMOM" and has_no_history(tab)
 }
 
 test "a refused edit with nothing else unsaved leaves no notice" {

@@ -1,6 +1,9 @@
 // Swapping a word into a full lesson.
 import test_tabs { BrowserTab, css, open_tab, wait }
-import ./helpers { another_tab_saves, card, first_try, fraction_shown, is_in_window, lesson_shown, phone_tab, pick_up, saved_with, teach, text_of, tries, was_refused, word_in_hand }
+import ./helpers {
+  another_tab_saves, card, first_try, fraction_shown, is_in_window, lesson_shown, phone_tab,
+  pick_up, saved_with, teach, text_of, tries, was_refused, word_in_hand,
+}
 
 with test_tabs
 

@@ -1,5 +1,5 @@
 import test_tabs { BrowserTab, becomes_true, css, open_tab, wait }
-import ./helpers { fraction_shown, good_lesson, teach, text_of, tries, type_page }
+import ./helpers { fraction_shown, good_lesson, lesson_shown, teach, text_of, tries, type_page }
 import ./pairs { distinct }
 import ./proofreading { count_slips }
 
@@ -163,6 +163,19 @@ test "a monkey stops when a second tab changes its lesson, even to no words at a
   for each_tab in [tab, other] {
     expect tries(each_tab) == 0 and not each_tab.is_visible("Stop")
   }
+}
+
+test "a hidden tab's monkey starts over even if a second tab puts its lesson straight back" {
+  (tab, other) = (open_tab("/"), open_tab("/"))
+  teach(tab, "SAD")
+  tab.click("Type one page")
+  wait(300ms)
+  expect tries(tab) > 0
+  tab.hide()
+  for button in ["Clear", "Undo"] { other.click(button) }
+  wait(1s)
+  tab.show()
+  expect lesson_shown(tab) == "SAD" and tries(tab) == 0 and not tab.is_visible("Stop")
 }
 
 test "the closest calls are the first five different ones, where all are as close" {

@@ -1,6 +1,10 @@
 // Undo and Redo, on the page.
 import test_tabs { BrowserTab, css, open_tab, wait }
-import ./helpers { agree, another_tab_saves, card, first_try, fraction_shown, has_no_history, lesson_shown, pick_up, saved_in, saved_with, tab_on_hi_mom, teach, text_of, tries, type_page, was_refused, word_in_hand, write }
+import ./helpers {
+  agree, another_tab_saves, card, first_try, fraction_shown, has_no_history, lesson_shown, pick_up,
+  saved_in, saved_with, tab_on_hi_mom, teach, text_of, tries, type_page, was_refused, word_in_hand,
+  write,
+}
 import ./progress { Progress }
 
 with test_tabs
