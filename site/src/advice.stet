@@ -1,11 +1,11 @@
 // The old coach's hints. Each brings in one of the coach's own words and never drops another, so
 // eight at most lead from any lesson to one that's as good.
 import ./lesson { Lesson }
-import ./progress { beats }
+import ./ranking { beats, place_of_best }
 
 pub data Advice { drop: Text?, add: Text, outcome: Lesson }
 
-// It's none once the lesson is as good as the coach's.
+// The hint that leads to the best odds, or none once the lesson is as good as the coach's.
 pub fn advise(lesson: Lesson, coach: Lesson) -> Advice? {
   claim if result is some(advice) { is_sound(advice, lesson, coach) }
 
@@ -21,7 +21,7 @@ pub fn advise(lesson: Lesson, coach: Lesson) -> Advice? {
     }
   }
 
-  options.max_by(option => merit(option.outcome))
+  options[try place_of_best(options.map(option => option.outcome.odds()))]
 }
 
 // Taking the advice does just what it says, and brings the lesson one word nearer to the coach's.
@@ -41,12 +41,4 @@ pub spec fn is_sound(advice: Advice, lesson: Lesson, coach: Lesson) -> Bool {
 fn droppable(lesson: Lesson, coach: Lesson) -> List<Text?> {
   if not lesson.is_full() { return [none] }
   lesson.words.filter(word => not coach.words.has(word)).map(word => some(word))
-}
-
-// Any odds above zero rank over any number of missing pairs.
-fn merit(lesson: Lesson) -> F64 {
-  match lesson.odds() {
-    :possible(odds) => odds.to_float()
-    :impossible(missing) => -F64(missing.size)
-  }
 }

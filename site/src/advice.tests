@@ -1,3 +1,4 @@
+import ./helpers { float_odds }
 import ./puzzle { built_in }
 import ./word_list { all_words }
 
@@ -12,6 +13,6 @@ test "eight hints at most lead from any lesson to one as good as the coach's" (
     if advise(lesson, coach) is some(advice) { lesson = advice.outcome }
   }
 
-  expect lesson.is_full() and merit(lesson) >= merit(coach)
+  expect lesson.is_full() and float_odds(lesson) >= float_odds(coach)
   expect advise(lesson, coach) is none
 }

@@ -13,6 +13,11 @@ pub const good_lesson = "BAT CAKE CAME HEAT SAFE SAME THAT THEM"
 // A full lesson for HI MOM, with odds of 3 in 4,000.
 pub const with_kiwi = "HIM SKI MOO ROOM MUD HUM HID KIWI"
 
+// For comparing lessons without ranking.stet.
+pub fn float_odds(lesson: Lesson) -> F64 {
+  if lesson.odds() is :possible(odds) { odds.to_float() } else { 0.0 }
+}
+
 // Opening a tab.
 
 pub fn phone_tab(width: Int = 375, height: Int = 667) -> BrowserTab {

@@ -1,8 +1,9 @@
 // The steps that this tab has made to one target's lesson, for Undo and Redo.
 import extra/undo
 import ./lesson { Lesson, is_made_from_its_words }
-import ./progress { Notes, Progress, beats }
+import ./progress { Notes, Progress }
 import ./puzzle { Puzzle }
+import ./ranking { beats }
 
 pub type Direction = undo | redo
 

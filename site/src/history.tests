@@ -1,6 +1,6 @@
 import ./lesson { words_of }
-import ./progress { beats }
 import ./puzzle { built_in }
+import ./ranking { beats }
 
 const target = "THE CAT SAT"
 

@@ -1,10 +1,9 @@
 // What's saved in the browser. It's only lists of words, and they go through the rules of a lesson
 // again when they're read, so a save that's been edited can't break those.
 import json { Json }
-import ./lesson {
-  Lesson, better_reaches_too, compare_by_odds, first_allowed, is_made_from_its_words, lesson_size,
-}
+import ./lesson { Lesson, first_allowed, is_made_from_its_words }
 import ./puzzle { Puzzle }
+import ./ranking { bananas_are_never_lost, beats }
 
 pub data Notes { words: List<Text> = [], best_words: List<Text> = [] }
 pub Notes is Json
@@ -131,32 +130,4 @@ pub fn Progress.forget_if_untaught(edit self, target: Str) -> Bool {
   is_untaught = @lesson(target).words.is_empty() and @best_lesson(target).words.is_empty()
   if is_untaught { @forget(target) }
   is_untaught
-}
-
-// Only a full lesson that makes the target possible can beat another.
-pub fn beats(lesson: Lesson, other: Lesson) -> Bool {
-  claim result == (is_solution(lesson) and not (is_solution(other) and other.reaches(lesson, 1)))
-
-  :possible(odds) = lesson.odds() else return false
-  if not lesson.is_full() { return false }
-  :possible(other_odds) = other.odds() else return true
-  proof compare_by_odds(other, other_odds, lesson, odds, 1)
-  not other.is_full() or other_odds.is_less_than(odds)
-}
-
-pub spec fn is_solution(lesson: Lesson) -> Bool {
-  lesson.words.size == lesson_size and lesson.teaches_target()
-}
-
-// A new best lesson never costs the player a banana.
-pub proof fn bananas_are_never_lost(puzzle: Puzzle, best: Lesson, lesson: Lesson) {
-  require beats(lesson, best)
-  claim if puzzle.bananas_for(best) returns had and puzzle.bananas_for(lesson) returns has {
-    has >= had
-  }
-
-  if is_solution(best) {
-    better_reaches_too(lesson, best, puzzle.coach, 10)
-    better_reaches_too(lesson, best, puzzle.coach, 2)
-  }
 }

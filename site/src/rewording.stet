@@ -1,7 +1,8 @@
 // Gives a sentence of one's own a new wording, and brings its lessons along.
 import ./lesson { Lesson, first_allowed, is_made_from_its_words, words_of }
-import ./progress { Notes, Progress, beats }
+import ./progress { Notes, Progress }
 import ./puzzle { Puzzle, built_in }
+import ./ranking { beats }
 
 pub type EditRefusal = gone | taken | not_saved
 

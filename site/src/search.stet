@@ -80,7 +80,7 @@ fn Tally.score_with(edit self, candidate: Candidate) -> F64 {
 }
 
 // Scores this close together differ only by rounding.
-fn is_better(score: F64, than: F64) -> Bool { score > than + 1.0e-9 }
+fn exceeds(score: F64, other: F64) -> Bool { score > other + 1.0e-9 }
 
 // Swaps one chosen word at a time for the best that could take its place, until no swap helps.
 // Returns the score.
@@ -93,7 +93,7 @@ fn climb(edit chosen: [Int], candidates: [Candidate], take tally: Tally) -> F64 
       tally.remove(candidates[chosen[slot]])
       for index, candidate in candidates {
         score = tally.score_with(candidate)
-        if is_better(score, best) and not chosen.has(index) {
+        if exceeds(score, best) and not chosen.has(index) {
           chosen[slot] = index
           best = score
         }
@@ -102,7 +102,7 @@ fn climb(edit chosen: [Int], candidates: [Candidate], take tally: Tally) -> F64 
       tally.add(candidates[chosen[slot]])
     }
 
-    if not is_better(tally.score, start) { return tally.score }
+    if not exceeds(tally.score, start) { return tally.score }
   }
 }
 
@@ -132,7 +132,7 @@ pub fn propose_words(target: Str, rounds: Int, start: [Text] = []) -> List<Text>
 
     // A tie is taken too, so that the search keeps wandering.
     score = climb(edit chosen, candidates, tally)
-    if not is_better(best_score, score) { (best, best_score) = (chosen, score) }
+    if not exceeds(best_score, score) { (best, best_score) = (chosen, score) }
   }
 
   best.map(index => candidates[index].word).sorted()

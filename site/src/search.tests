@@ -1,8 +1,5 @@
+import ./helpers { float_odds }
 import ./lesson { Lesson }
-
-fn float_odds(lesson: Lesson) -> F64 {
-  if lesson.odds() is :possible(odds) { odds.to_float() } else { 0.0 }
-}
 
 test "no single swap improves on what the search finds, by the exact odds" {
   found = Lesson("HI MOM", propose_words("HI MOM", 2))

@@ -1,6 +1,7 @@
 // What a lesson would become if a new word took the place of each of its own.
-import ./lesson { Lesson, compare_by_odds }
-import ./odds { Odds, missing_pairs }
+import ./lesson { Lesson }
+import ./odds { Odds }
+import ./ranking { are_odds_of, is_best_at, is_better, odds_rank_lessons, outranks, place_of_best }
 
 pub type Verdict = better | same | worse
 
@@ -35,19 +36,12 @@ pub fn swaps_for(lesson: Lesson, word: Str) -> List<Swap> {
 pub fn best_of(swaps: [Swap]) -> Swap? {
   claim (result is none) == swaps.is_empty()
   claim if result is some(found) {
-    any at in 0..swaps.size { swaps[at] == found and is_best_at(swaps, at) }
+    any at in 0..swaps.size {
+      swaps[at] == found and is_best_at(swaps.map(swap => swap.odds), at)
+    }
   }
 
-  if swaps.is_empty() { return none }
-  var best = 0
-  for at in 1..swaps.size {
-    invariant every other in 0..at { not tops(swaps[other].odds, swaps[best].odds) }
-    invariant every earlier in 0..best { tops(swaps[best].odds, swaps[earlier].odds) }
-
-    if is_better(swaps[at].odds, swaps[best].odds) { best = at }
-  }
-
-  swaps[best]
+  swaps[try place_of_best(swaps.map(swap => swap.odds))]
 }
 
 fn judge(odds: Odds, present: Odds) -> Verdict {
@@ -55,62 +49,9 @@ fn judge(odds: Odds, present: Odds) -> Verdict {
   if is_better(present, odds) { :worse } else { :same }
 }
 
-fn is_better(odds: Odds, other: Odds) -> Bool {
-  claim result == tops(odds, other)
-
-  match (odds, other) {
-    (:possible(chance), :possible(other_chance)) => other_chance.is_less_than(chance)
-    (:possible(_), :impossible(_)) => true
-    (:impossible(_), :possible(_)) => false
-    (:impossible(missing), :impossible(other_missing)) => missing.size < other_missing.size
-  }
-}
-
-// One lesson is better than another if its exact odds are higher or, where both are impossible, if
-// it has fewer missing pairs.
-pub spec fn outranks(lesson: Lesson, other: Lesson) -> Bool {
-  if other.teaches_target() {
-    lesson.teaches_target() and not other.reaches(lesson, 1)
-  } else {
-    lesson.teaches_target() or missing_count(lesson) < missing_count(other)
-  }
-}
-
-// It's the same rule for two lessons' odds, as `odds_rank_lessons` shows.
-spec fn tops(odds: Odds, other: Odds) -> Bool {
-  match other {
-    :possible(least) => odds is :possible(chance)
-      and chance.top.value() * least.bottom.value() > least.top.value() * chance.bottom.value()
-    :impossible(most) => if odds is :impossible(missing) { missing.size < most.size }
-  }
-}
-
-spec fn missing_count(lesson: Lesson) -> Int { missing_pairs(lesson.target, lesson.habits()).size }
-
-spec fn are_odds_of(odds: Odds, lesson: Lesson) -> Bool {
-  match odds {
-    :possible(chance) => lesson.teaches_target() and lesson.has_odds(chance)
-    :impossible(missing) => not lesson.teaches_target() and missing.size == missing_count(lesson)
-  }
-}
-
 spec fn is_forecast(swap: Swap, lesson: Lesson, drop: Str, add: Str) -> Bool {
   swap.drop == drop
     and swap.outcome.is_swap_of(lesson, drop, add)
     and (swap.verdict == :better) == outranks(swap.outcome, lesson)
     and (swap.verdict == :worse) == outranks(lesson, swap.outcome)
-}
-
-spec fn is_best_at(swaps: [Swap], best: Int) -> Bool {
-  (every other in 0..swaps.size { not tops(swaps[other].odds, swaps[best].odds) })
-    and every earlier in 0..best { tops(swaps[best].odds, swaps[earlier].odds) }
-}
-
-proof fn odds_rank_lessons(lesson: Lesson, odds: Odds, other: Lesson, other_odds: Odds) {
-  require are_odds_of(odds, lesson), are_odds_of(other_odds, other)
-  claim tops(odds, other_odds) == outranks(lesson, other)
-
-  if odds is :possible(chance) and other_odds is :possible(other_chance) {
-    compare_by_odds(other, other_chance, lesson, chance, 1)
-  }
 }

@@ -1,7 +1,7 @@
 // The eight places for practice words.
 import ./game
 import ./lesson { Lesson, lesson_size }
-import ./progress { beats }
+import ./ranking { beats }
 import ./swaps { best_of, swaps_for }
 import ./word_card { SwapCard, WordCard }
 import ./wording { odds_summary }
