@@ -7,6 +7,7 @@ import ./game
 import ./drawings { Banana }
 import ./help { Help }
 import ./picker { Picker, address_of }
+import ./puzzle { built_in_place }
 import ./scoreboard { Scoreboard }
 import ./target_keys { TargetKeys }
 import ./tray { Tray }
@@ -108,7 +109,7 @@ view Masthead() {
 }
 
 view NextTarget() {
-  at = game.built_in_puzzles.find_where(puzzle => puzzle.target() == game.target) else return
+  at = built_in_place(game.target) else return
   next = game.built_in_puzzles.get(at + 1) else return
 
   <a class="button ghost small" href={address_of(next.target())}>

@@ -4,7 +4,7 @@ import widgets/toasts
 import ./history { Direction, History }
 import ./lesson { Lesson }
 import ./pairs { Pair, pairs_of }
-import ./puzzle { Puzzle, built_in }
+import ./puzzle { Puzzle, built_in, first_puzzle }
 import ./rewording { EditRefusal, note_of_lost_words }
 import ./saving { saved_progress }
 import ./shelves { Filter }
@@ -14,12 +14,12 @@ pub live built_in_puzzles = built_in()
 
 // The address names the target, so that a puzzle can be sent to a friend.
 live asked_for = router.query("say")
-live opened = open(@asked_for else @built_in_puzzles[0].target())
+live opened = open(@asked_for else first_puzzle().target())
 pub live puzzle = @opened.0
 pub live link_refusal = @opened.1
 
 fn open(written: Str) -> (Puzzle, Refusal?) {
-  puzzle_asked_for = puzzle_for(written) catch refusal { return (built_in()[0], refusal) }
+  puzzle_asked_for = puzzle_for(written) catch refusal { return (first_puzzle(), refusal) }
   (puzzle_asked_for, none)
 }
 

@@ -3,6 +3,7 @@ import router
 import widgets/dialog
 import ./drawings { Banana }
 import ./game
+import ./puzzle { first_puzzle, is_built_in }
 import ./targets { puzzle_for }
 import ./wording { one_in }
 
@@ -14,9 +15,7 @@ data Row { place: Int, sentence: Text }
 pub view Picker(on.close) {
   var editing: Row? = none
 
-  live own_targets = game.progress.by_target.keys().filter(target => {
-    not game.built_in_puzzles.any(puzzle => puzzle.target() == target)
-  })
+  live own_targets = game.progress.by_target.keys().filter(target => not is_built_in(target))
 
   fn stop_editing(sentence: Str) {
     Window.focus(edit_button_id(sentence))
@@ -143,9 +142,7 @@ action remove(sentence: Text) {
     game.forget(sentence)
   }
 
-  if game.target == sentence {
-    router.replace(address_of(game.built_in_puzzles[0].target()))
-  }
+  if game.target == sentence { router.replace(address_of(first_puzzle().target())) }
 }
 
 view TargetLink(target: Str, children: view(), on.follow) {

@@ -23,20 +23,32 @@ pub fn Puzzle.of(target: Str, coach_words: [Text]) -> Puzzle? {
 
 pub fn Puzzle.target(self) -> Str { @coach.target }
 
-// The coach's words are the best that 1,500 rounds of `propose_words` found.
-pub fn built_in() -> List<Puzzle> {
-  [
-    solved("THE CAT SAT", "BAT CAKE CAME HEAT SAFE SAME THAT THEM"),
-    solved("THE END", "AND BAND BEND ENGINE ENJOY EYE THEM THEN"),
-    solved("GO BANANAS", "AS BANANA DO ECHO GOLD GOLF GOT HERO"),
-    solved("MAKE IT SO", "ALSO BAKE ITCH MANGO MAT SHAKE SNAKE SOFT"),
-    solved("I LOVE YOU", "ICE IF LOUD MENU MOVE SKI TAXI YOUR"),
-    solved("THE RAIN IN SPAIN", "BRAIN INN RACE ROBE SPA THEM THEN TRAIN"),
-    solved("THE QUICK BROWN FOX", "AGE BOX BRICK BROW DOWN FOAM QUIZ THEM"),
-    solved("MONKEY SEE MONKEY DO", "BEE DONKEY KEY MONEY MONK MOUSE SEA SO"),
-    solved("TO BE OR NOT TO BE", "BEE BELT NO NOR OLIVE PHOTO TOE TOO"),
-  ]
+// Each built-in target, with the best words that 1,500 rounds of `propose_words` found for it.
+const solutions: List<(Text, Text)> = [
+  ("THE CAT SAT", "BAT CAKE CAME HEAT SAFE SAME THAT THEM"),
+  ("THE END", "AND BAND BEND ENGINE ENJOY EYE THEM THEN"),
+  ("GO BANANAS", "AS BANANA DO ECHO GOLD GOLF GOT HERO"),
+  ("MAKE IT SO", "ALSO BAKE ITCH MANGO MAT SHAKE SNAKE SOFT"),
+  ("I LOVE YOU", "ICE IF LOUD MENU MOVE SKI TAXI YOUR"),
+  ("THE RAIN IN SPAIN", "BRAIN INN RACE ROBE SPA THEM THEN TRAIN"),
+  ("THE QUICK BROWN FOX", "AGE BOX BRICK BROW DOWN FOAM QUIZ THEM"),
+  ("MONKEY SEE MONKEY DO", "BEE DONKEY KEY MONEY MONK MOUSE SEA SO"),
+  ("TO BE OR NOT TO BE", "BEE BELT NO NOR OLIVE PHOTO TOE TOO"),
+]
+
+pub fn built_in() -> List<Puzzle> { List.filled_by(solutions.size, built_in_at) }
+
+pub fn built_in_at(place: Int) -> Puzzle { solved(solutions[place].0, solutions[place].1) }
+
+// It's played when the address names no other.
+pub fn first_puzzle() -> Puzzle { built_in_at(0) }
+
+// Where the target comes among the built-in ones, or none if it isn't one.
+pub fn built_in_place(target: Str) -> Int? {
+  solutions.find_where(((listed, _)) => listed == target)
 }
+
+pub fn is_built_in(target: Str) -> Bool { built_in_place(target) is not none }
 
 fn solved(target: Str, coach_words: Str) -> Puzzle {
   Puzzle.of(target, words_of(coach_words)) else panic("the coach's words don't solve {target}")

@@ -1,7 +1,7 @@
 // Gives a sentence of one's own a new wording, and brings its lessons along.
 import ./lesson { Lesson, first_allowed, is_made_from_its_words, words_of }
 import ./progress { Notes, Progress }
-import ./puzzle { Puzzle, built_in }
+import ./puzzle { Puzzle, is_built_in }
 import ./ranking { beats }
 
 pub type EditRefusal = gone | taken | not_saved
@@ -62,6 +62,8 @@ pub fn reword(edit progress: Progress, sentence: Str, puzzle: Puzzle) fails Edit
 
   wording = puzzle.target()
   if not progress.by_target.has(sentence) { fail EditRefusal.gone }
+
+  // A built-in target is on the list even before the save has anything for it.
   if progress.by_target.has(wording) or is_built_in(wording) { fail EditRefusal.taken }
 
   lesson = carried_to(wording, progress.lesson(sentence))
@@ -127,6 +129,3 @@ pub fn note_of_lost_words(before: Progress, sentence: Str, wording: Str) -> Text
 
   if losses.is_empty() { none } else { "A target's own words are forbidden.{losses}" }
 }
-
-// A built-in target is on the list even before the save has anything for it.
-fn is_built_in(target: Str) -> Bool { built_in().any(puzzle => puzzle.target() == target) }

@@ -3,7 +3,7 @@ import unicode
 import ./cover { enough_words }
 import ./lesson { Lesson, allowed_words }
 import ./pairs { Pair, pairs_in, pairs_of }
-import ./puzzle { Puzzle, built_in }
+import ./puzzle { Puzzle, built_in_at, built_in_place }
 import ./search { propose_words }
 import ./wording { pair_name }
 
@@ -38,7 +38,7 @@ pub fn puzzle_for(written: Str) -> Puzzle fails Refusal {
   }
 
   target = tidy(written)
-  if built_in().first_where(puzzle => puzzle.target() == target) is some(known) { return known }
+  if built_in_place(target) is some(place) { return built_in_at(place) }
 
   teachable = pairs_in(allowed_words(target))
   if pairs_of(target).first_where(pair => not teachable.has(pair)) is some(pair) {
