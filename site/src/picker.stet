@@ -3,7 +3,7 @@ import router
 import widgets/dialog
 import ./drawings { Banana }
 import ./game
-import ./puzzle { first_puzzle, is_built_in }
+import ./puzzle { Puzzle, first_puzzle, is_built_in }
 import ./targets { puzzle_for }
 import ./wording { one_in }
 
@@ -82,31 +82,47 @@ view OwnCard(sentence: Str, on.follow, on.reword) {
 
 fn edit_button_id(sentence: Str) -> HtmlName { "edit-{sentence.replace(" ", "-")}" }
 
+// Checks the sentence in a text box, and keeps any problem with it for `Problem` to show.
+helper sentence_check() {
+  pub var problem: Text? = none
+
+  pub fn set_problem(message: Text?) { @problem = message }
+
+  // It's none if there's a problem.
+  pub fn puzzle_of(written: Str) -> Puzzle? {
+    puzzle_for(written) catch refusal {
+      @problem = refusal.message()
+      return none
+    }
+  }
+}
+
+view Problem(check: sentence_check) {
+  if check.problem is some(problem) { <p class="problem" role="alert">{problem}</p> }
+}
+
 // It sends `on.stop` if the edit ends with the sentence as it was.
 view Editor(sentence: Str, on.save, on.stop) {
   var written: Text = sentence
-  var problem: Text? = none
+
+  live check = sentence_check()
 
   // The focus only brings the text box into view, and not the buttons or the problem below it.
   task stay_in_view {
-    restart on @problem
+    restart on @check.problem
 
     Window.scroll_into_view("editor")
   }
 
   fn submit() {
-    puzzle = puzzle_for(@written) catch refusal {
-      @problem = refusal.message()
-      return
-    }
-
+    puzzle = @check.puzzle_of(@written) else return
     if puzzle.target() == sentence {
       on.stop()
       return
     }
 
     game.reword(sentence, puzzle) catch refusal {
-      @problem = refusal.message()
+      @check.set_problem(refusal.message())
       return
     }
 
@@ -119,11 +135,16 @@ view Editor(sentence: Str, on.save, on.stop) {
   <form id="editor" class="editor" on.submit={submit()}>
     <label>
       "New wording for {sentence}"
-      <input autofocus autocomplete="off" value={edit @written} on.input={@problem = none}/>
+      <input
+        autofocus
+        autocomplete="off"
+        value={edit @written}
+        on.input={@check.set_problem(none)}
+      />
     </label>
     <button class="primary">"Save"</button>
     <button type="button" on.click={on.stop()}>"Cancel"</button>
-    if @problem is some(problem) { <p class="problem" role="alert">{problem}</p> }
+    <Problem check={@check}/>
   </form>
 }
 
@@ -164,14 +185,11 @@ view Bunch(earned: Int) {
 
 view OwnTarget(on.accept) {
   var written = ""
-  var problem: Text? = none
+
+  live check = sentence_check()
 
   fn submit() {
-    puzzle = puzzle_for(@written) catch refusal {
-      @problem = refusal.message()
-      return
-    }
-
+    puzzle = @check.puzzle_of(@written) else return
     game.keep_target(puzzle.target())
     router.push(address_of(puzzle.target()))
     on.accept()
@@ -184,14 +202,13 @@ view OwnTarget(on.accept) {
         placeholder="Hello world"
         autocomplete="off"
         value={edit @written}
-        on.input={@problem = none}
+        on.input={@check.set_problem(none)}
       />
     </label>
     <button class="primary">"Coach it"</button>
   </form>
-  if @problem is some(problem) {
-    <p class="problem" role="alert">{problem}</p>
-  } else {
+  <Problem check={@check}/>
+  if @check.problem is none {
     <p>"Every target has its own address, so you can send it to a friend."</p>
   }
 }
