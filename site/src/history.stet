@@ -2,14 +2,12 @@
 import extra/undo
 import ./lesson { Lesson, is_made_from_its_words }
 import ./progress { Notes, Progress }
-import ./puzzle { Puzzle }
-import ./ranking { beats }
 
 pub type Direction = undo | redo
 
 // `left` is what this tab last saved for the target. The steps only lead on from that.
 pub type History { pub readonly target: Text, left: Notes, steps: undo.History<List<Text>> }
-  claim @steps.max_steps >= 100
+  claim @steps.max_steps == 1000
 
 pub fn History.new(target: Str) -> History {
   History { target, left: Notes {}, steps: undo.History<List<Text>>.new(max_steps: 1000) }
@@ -44,22 +42,7 @@ pub fn History.take_step(
 
   claim result or (identical(self, old self) and identical(progress, old progress))
   claim @target == old @target
-
-  // No other target is touched, the best lesson only ever improves, and no banana is lost.
-  claim every other: Text {
-    other == @target or progress.by_target.get(other) == (old progress).by_target.get(other)
-  }
-
-  claim if (old progress).best_lesson(@target) returns was
-      and progress.best_lesson(@target) returns best {
-    best == was or beats(best, was)
-  }
-
-  claim every puzzle: Puzzle {
-    if (old progress).bananas(puzzle) returns had and progress.bananas(puzzle) returns has {
-      has >= had
-    }
-  }
+  claim progress.loses_nothing_of(old progress, @target)
 
   was_current = @is_current(progress)
   if not progress.revise(seen, changed) { return false }
@@ -75,22 +58,7 @@ pub fn History.go(edit self, edit progress: Progress, direction: Direction) -> B
   claim if result { @is_current(progress) }
   claim result or (identical(self, old self) and identical(progress, old progress))
   claim @target == old @target
-
-  // No other target is touched, the best lesson only ever improves, and no banana is lost.
-  claim every other: Text {
-    other == @target or progress.by_target.get(other) == (old progress).by_target.get(other)
-  }
-
-  claim if (old progress).best_lesson(@target) returns was
-      and progress.best_lesson(@target) returns best {
-    best == was or beats(best, was)
-  }
-
-  claim every puzzle: Puzzle {
-    if (old progress).bananas(puzzle) returns had and progress.bananas(puzzle) returns has {
-      has >= had
-    }
-  }
+  claim progress.loses_nothing_of(old progress, @target)
 
   // It never overwrites a lesson that this tab didn't save, or brings back a sentence.
   claim if result { (old progress).by_target.get(@target) == old @left }

@@ -43,13 +43,7 @@ pub fn allowed_words(target: Str) -> List<Text> {
 // Makes a lesson of these words, leaving out any that the rules refuse.
 pub fn Lesson.new(target: Str, words: [Text] = []) -> Lesson {
   claim result.target == target
-  claim every word in result.words { words.has(word) }
   claim result.words == first_allowed(words, target)
-
-  // No allowed word is dropped while there's room for it.
-  claim every word in words {
-    result.words.has(word) or not is_allowed(word, target) or result.words.size == lesson_size
-  }
 
   var lesson = Lesson { target, words: [] }
   for word in words { _ = lesson.add(word) }
@@ -96,8 +90,6 @@ pub fn Lesson.add(edit self, word: Str) -> Bool {
 
 pub fn Lesson.remove(edit self, word: Str) {
   claim @target == old @target
-  claim not @words.has(word)
-  claim every other in old @words { other == word or @words.has(other) }
   claim @words == (old @words).filter(other => other != word)
 
   if @words.find(word) is some(at) { _ = @words.remove(at) }

@@ -45,14 +45,8 @@ pub fn Progress.record(edit self, lesson: Lesson) {
     best == if beats(lesson, was) { lesson } else { was }
   }
 
-  claim every target: Text {
-    target == lesson.target or @by_target.get(target) == (old @by_target).get(target)
-  }
-
   claim @by_target.has(lesson.target)
-  claim every puzzle: Puzzle {
-    if (old self).bananas(puzzle) returns had and @bananas(puzzle) returns has { has >= had }
-  }
+  claim @loses_nothing_of(old self, lesson.target)
 
   proof is_made_from_its_words(lesson)
   so_far = @best_lesson(lesson.target)
@@ -95,10 +89,7 @@ pub fn Progress.forget(edit self, target: Str) {
   claim @lesson(target).words.is_empty() and @best_lesson(target).words.is_empty()
 
   // Every other target keeps both of its lessons, and its place in the list.
-  claim every other: Text {
-    other == target or @by_target.get(other) == (old @by_target).get(other)
-  }
-
+  claim @differs_only_in(target, old self)
   claim @by_target.keys() == (old @by_target).keys().filter(other => other != target)
 
   // No other puzzle loses a banana.
@@ -119,10 +110,7 @@ pub fn Progress.forget_if_untaught(edit self, target: Str) -> Bool {
   }
 
   claim if result { not @by_target.has(target) } else { identical(self, old self) }
-  claim every other: Text {
-    other == target or @by_target.get(other) == (old @by_target).get(other)
-  }
-
+  claim @differs_only_in(target, old self)
   claim if result {
     @by_target.keys() == (old @by_target).keys().filter(other => other != target)
   }
@@ -130,4 +118,22 @@ pub fn Progress.forget_if_untaught(edit self, target: Str) -> Bool {
   is_untaught = @lesson(target).words.is_empty() and @best_lesson(target).words.is_empty()
   if is_untaught { @forget(target) }
   is_untaught
+}
+
+// After a change to this target's lesson, no other target is touched, the best lesson has only
+// improved, and no banana is lost.
+pub spec fn Progress.loses_nothing_of(self, before: Progress, target: Str) -> Bool {
+  @differs_only_in(target, before)
+    and (if before.best_lesson(target) returns was and @best_lesson(target) returns best {
+      best == was or beats(best, was)
+    })
+    and every puzzle: Puzzle {
+      if before.bananas(puzzle) returns had and @bananas(puzzle) returns has { has >= had }
+    }
+}
+
+spec fn Progress.differs_only_in(self, target: Str, before: Progress) -> Bool {
+  every other: Text {
+    other == target or @by_target.get(other) == before.by_target.get(other)
+  }
 }
