@@ -12,32 +12,30 @@ const tick = 50ms
 const most_tries_per_tick = F64(tries_per_second * tick.ms() / 1000)
 const speed_up = 1.06
 
-var latest = Manuscript(game.lesson)
+pub var manuscript = Manuscript(game.lesson)
 
-// What was typed under another lesson says nothing about these odds, so it isn't shown.
-pub live manuscript = if @latest.lesson == game.lesson { @latest } else { Manuscript(game.lesson) }
+// What was typed under another lesson says nothing about these odds.
+tested claim @manuscript.lesson == game.lesson
 
-// The old pages are thrown away too, or undoing the change would bring them back.
+// This alone keeps that true, since a file's tasks run before the page is drawn or hears its next
+// event. The old pages are gone for good, even if the change is undone.
 task start_over {
   restart on game.lesson
 
-  if @latest.lesson != game.lesson {
-    type_until.stop()
-    @latest = Manuscript(game.lesson)
-  }
+  type_until.stop()
+  @manuscript = Manuscript(game.lesson)
 }
 
 pub action type_until(goal: Goal) {
   restart if running
 
   if game.lesson.words.is_empty() { return }
-  if @latest.lesson != game.lesson { @latest = Manuscript(game.lesson) }
 
   var rng = random.new(Random.bytes(8).load_le64(0))
   var pace = 2.0
-  while @latest.lesson == game.lesson {
-    @latest.type_tries(batch_size(pace, @latest.tries), edit rng)
-    if @latest.is_page_full() and (goal == :one_page or @latest.page_has_hit()) { return }
+  loop {
+    @manuscript.type_tries(batch_size(pace, @manuscript.tries), edit rng)
+    if @manuscript.is_page_full() and (goal == :one_page or @manuscript.page_has_hit()) { return }
     if goal == :a_hit { pace = min(pace * speed_up, most_tries_per_tick) }
     await sleep(tick)
   }
