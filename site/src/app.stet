@@ -3,10 +3,12 @@ import widgets/dialog
 import widgets/shortcuts
 import widgets/toasts
 import widgets/tooltips
-import ./game
+import ./address { address_of }
 import ./drawings { Banana }
+import ./game
+import ./hand
 import ./help { Help }
-import ./picker { Picker, address_of }
+import ./picker { Picker }
 import ./puzzle { built_in_place }
 import ./scoreboard { Scoreboard }
 import ./target_keys { TargetKeys }
@@ -28,7 +30,7 @@ view Page() {
     match shortcut {
       :undo => game.go(:undo)
       :redo => game.go(:redo)
-      :put_down => game.put_down()
+      :put_down => hand.put_down()
     }
   }
 
@@ -48,7 +50,7 @@ fn commands() -> List<shortcuts.Command<Shortcut>> {
   ]
 
   // With no word in hand, Escape is left to the browser, which clears the search box with it.
-  if game.in_hand is not none {
+  if hand.word is not none {
     all.push(shortcuts.Command { id: :put_down, label: "Cancel", keys: "escape" })
   }
 
@@ -62,7 +64,7 @@ view Game() {
         "Your saved lessons couldn't be read, so this is a fresh start."
       </p>
     }
-    if game.link_refusal is some(refusal) {
+    if address.refusal is some(refusal) {
       <p class="alert warning" role="alert">
         "This link's sentence can't be played. {refusal.message()}"
       </p>

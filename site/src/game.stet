@@ -1,28 +1,16 @@
 // The puzzle that's being played, and the lesson that the player has chosen for it.
-import router
 import widgets/toasts
+import ./address
 import ./history { Direction, History }
 import ./lesson { Lesson }
-import ./pairs { Pair, pairs_of }
-import ./puzzle { Puzzle, built_in, first_puzzle }
+import ./pairs { pairs_of }
+import ./puzzle { Puzzle, built_in }
 import ./rewording { EditRefusal, note_of_lost_words }
 import ./saving { saved_progress }
-import ./shelves { Filter }
-import ./targets { Refusal, puzzle_for }
 
 pub live built_in_puzzles = built_in()
 
-// The address names the target, so that a puzzle can be sent to a friend.
-live asked_for = router.query("say")
-live opened = open(@asked_for else first_puzzle().target())
-pub live puzzle = @opened.0
-pub live link_refusal = @opened.1
-
-fn open(written: Str) -> (Puzzle, Refusal?) {
-  puzzle_asked_for = puzzle_for(written) catch refusal { return (first_puzzle(), refusal) }
-  (puzzle_asked_for, none)
-}
-
+pub live puzzle = address.puzzle
 pub live target: Text = @puzzle.target()
 pub live route = pairs_of(@target)
 
@@ -34,62 +22,6 @@ pub live best_lesson = @progress.best_lesson(@target)
 pub live lesson = @progress.lesson(@target)
 pub live habits = @lesson.habits()
 pub live odds = @lesson.odds()
-
-// The word under the pointer or the keyboard's focus. The page shows what it would do.
-pub var considered: Text? = none
-
-pub fn consider(word: Text?) { @considered = word }
-
-// The word may have left the tray, and then it never hears the pointer leave.
-task stop_considering {
-  restart on @lesson
-
-  @considered = none
-}
-
-pub var filter = Filter.containing("")
-
-pub fn search(letters: Str) { set_filter(:containing(letters)) }
-
-// Lists the words that teach a pair. Asking for the same pair again lists them all.
-pub fn seek(pair: Pair) {
-  set_filter(if @filter == :teaching(pair) { :containing("") } else { :teaching(pair) })
-}
-
-// The word that was being considered may go from the list, and then never hears the pointer leave.
-fn set_filter(chosen: Filter) {
-  @filter = chosen
-  @considered = none
-}
-
-task start_afresh {
-  restart on @target
-
-  search("")
-}
-
-// The word that has been picked up, to be swapped into a full lesson.
-pub var in_hand: Text? = none
-
-pub fn put_down() { @in_hand = none }
-
-task let_go {
-  restart on @lesson
-
-  put_down()
-}
-
-// Adds the word to the lesson, or takes it out if it's there. If there's no room for it, it's
-// picked up, or put down again.
-pub fn choose(word: Str) {
-  if @lesson.toggled(word) is some(changed) {
-    set_lesson(changed)
-  } else if @in_hand == word {
-    put_down()
-  } else {
-    @in_hand = word
-  }
-}
 
 pub fn clear() { set_lesson(Lesson(@target)) }
 

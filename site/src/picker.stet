@@ -1,13 +1,12 @@
 // The dialog for choosing a target, writing a new one, or editing or removing one's own.
 import router
 import widgets/dialog
+import ./address { address_of }
 import ./drawings { Banana }
 import ./game
 import ./puzzle { Puzzle, first_puzzle, is_built_in }
 import ./targets { puzzle_for }
 import ./wording { one_in }
-
-pub fn address_of(target: Str) -> Href { "?say={target}" }
 
 // A sentence of one's own, and its place among them.
 data Row { place: Int, sentence: Text }
@@ -127,8 +126,8 @@ view Editor(sentence: Str, on.save, on.stop) {
     }
 
     // Back shouldn't lead to the wording that has gone.
-    address = address_of(puzzle.target())
-    if game.target == sentence { router.replace(address) } else { router.push(address) }
+    link = address_of(puzzle.target())
+    if game.target == sentence { router.replace(link) } else { router.push(link) }
     on.save()
   }
 

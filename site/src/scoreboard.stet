@@ -1,4 +1,5 @@
 // The odds of the target, and what they've earned.
+import ./browsing
 import ./drawings { Banana, Head }
 import ./fraction { Fraction }
 import ./game
@@ -60,8 +61,8 @@ view MissingPairs(missing: [Pair]) {
     for pair in missing key pair {
       <button
         class="plain"
-        aria-pressed={game.filter == :teaching(pair)}
-        on.click={game.seek(pair)}
+        aria-pressed={browsing.filter == :teaching(pair)}
+        on.click={browsing.seek(pair)}
       >
         {pair_name(pair)}
       </button>

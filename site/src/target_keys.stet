@@ -1,4 +1,5 @@
 // The target as a row of typewriter keys, with the chance of each step between them.
+import ./browsing
 import ./game
 import ./lesson { words_of }
 import ./pairs { Pair, pairs_of }
@@ -31,9 +32,9 @@ view Step(pair: Pair) {
     class="plain step"
     class.missing={@is_missing}
     aria-label={@label}
-    aria-pressed={game.filter == :teaching(pair)}
+    aria-pressed={browsing.filter == :teaching(pair)}
     data-tip={@label}
-    on.click={game.seek(pair)}
+    on.click={browsing.seek(pair)}
   >
     <svg viewBox="0 0 40 12" aria-hidden="true">
       <path class="arc" d="M 4 1 Q 20 16 35 2"/>

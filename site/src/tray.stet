@@ -1,5 +1,7 @@
 // The eight places for practice words.
+import ./browsing
 import ./game
+import ./hand
 import ./lesson { Lesson, lesson_size }
 import ./ranking { beats }
 import ./swaps { best_of, swaps_for }
@@ -10,12 +12,12 @@ pub view Tray() {
   <div id="lesson" on.keydown.escape={cancel()}>
     <Heading/>
     <ol class="tray" tabindex="-1" aria-label="The lesson">
-      if game.in_hand is some(word) { <Swaps word={word}/> } else { <Places/> }
+      if hand.word is some(word) { <Swaps word={word}/> } else { <Places/> }
     </ol>
   </div>
   <footer>
     <p class="forecast" aria-live={if game.lesson.is_full() { "polite" }}>
-      {forecast(game.lesson, game.considered)}
+      {forecast(game.lesson, browsing.considered)}
     </p>
     <button class="small" disabled={not game.can_go(:undo)} on.click={game.go(:undo)}>
       "Undo"
@@ -28,7 +30,7 @@ pub view Tray() {
 
 view Heading() {
   <header>
-    if game.in_hand is some(word) {
+    if hand.word is some(word) {
       <h2 id="hand" tabindex="-1"><strong>{word}</strong> " " <small>"in hand"</small></h2>
       <button class="small cancel" on.click={cancel()}>"Cancel"</button>
     } else {
@@ -63,9 +65,9 @@ view Swaps(word: Str) {
 
 // The keyboard goes back to where the word was picked up.
 fn cancel() {
-  word = game.in_hand else return
+  word = hand.word else return
   Window.focus("offer-{word}")
-  game.put_down()
+  hand.put_down()
 }
 
 // What the odds would be if this word were added, taken out or swapped in.

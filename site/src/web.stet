@@ -1,4 +1,5 @@
 // The web of arrows that shows the monkey's habits.
+import ./browsing
 import ./game
 import ./pairs { Key, distinct, pairs_of, space }
 import ./route { Arrow, arrows_for }
@@ -11,7 +12,7 @@ pub view Web() {
 
   live nodes = nodes_for(game.target)
   live arrows = arrows_for(game.habits, game.route)
-  live traced = if game.considered is some(word) { distinct(pairs_of(word)) } else { [] }
+  live traced = if browsing.considered is some(word) { distinct(pairs_of(word)) } else { [] }
 
   <header>
     <h2>"Habits"</h2>

@@ -1,6 +1,8 @@
 // The list that practice words are chosen from.
 import icons { Icon }
+import ./browsing
 import ./game
+import ./hand
 import ./lesson { words_of }
 import ./odds { missing_pairs }
 import ./shelves { count_taught, ranked_words, shelve }
@@ -13,10 +15,10 @@ const short_list_size = 90
 pub view WordBank() {
   var shows_all = false
 
-  live search: Text = if game.filter is :containing(typed) { typed } else { "" }
+  live search: Text = if browsing.filter is :containing(typed) { typed } else { "" }
   live letters = @search.trim().upper_ascii()
   live ranked = ranked_words(game.target)
-  live matches = @ranked.filter(word => game.filter.allows(word))
+  live matches = @ranked.filter(word => browsing.filter.allows(word))
   live shown_count = if @shows_all { @matches.size } else { min(@matches.size, short_list_size) }
   live missing = missing_pairs(game.target, game.habits)
 
@@ -27,10 +29,10 @@ pub view WordBank() {
       placeholder="Search {@ranked.size} words"
       autocomplete="off"
       value={@search}
-      on.input={game.search(value)}
+      on.input={browsing.search(value)}
     />
-    if game.filter is :teaching(pair) {
-      <button class="sought" on.click={game.seek(pair)}>
+    if browsing.filter is :teaching(pair) {
+      <button class="sought" on.click={browsing.seek(pair)}>
         "Words with {pair_name(pair)}"
         <Icon name={icons.x}/>
       </button>
@@ -38,7 +40,7 @@ pub view WordBank() {
   </div>
 
   // The key scrolls the list back to its top when the filter changes.
-  <div class="bank" key={game.filter}>
+  <div class="bank" key={browsing.filter}>
     if words_of(game.target).has(@letters) {
       <p class="notice">"{@letters} is in the target, so it's forbidden."</p>
     } else if @matches.is_empty() {
@@ -65,7 +67,7 @@ pub view WordBank() {
 
 fn verb_for(word: Str) -> Str {
   if game.lesson.words.has(word) { return "Put back" }
-  if game.in_hand == word { return "Put down" }
+  if hand.word == word { return "Put down" }
   if game.lesson.is_full() { "Pick up" } else { "Add" }
 }
 

@@ -1,5 +1,7 @@
 // A word to add to the lesson, take out or swap. Under it is a mark for each of its pairs.
+import ./browsing
 import ./game
+import ./hand
 import ./pairs { pairs_of }
 import ./route { role_of }
 import ./swaps { Swap }
@@ -10,13 +12,13 @@ pub view WordCard(word: Str, label: Str, new_pairs: Int = 0, ...button) {
   <button
     class="plain word-card"
     class.chosen={game.lesson.words.has(word)}
-    class.held={game.in_hand == word}
+    class.held={hand.word == word}
     aria-label={label}
     on.click={choose(word)}
-    on.pointerenter={game.consider(word)}
-    on.pointerleave={game.consider(none)}
-    on.focus={game.consider(word)}
-    on.blur={game.consider(none)}
+    on.pointerenter={browsing.consider(word)}
+    on.pointerleave={browsing.consider(none)}
+    on.focus={browsing.consider(word)}
+    on.blur={browsing.consider(none)}
     ...
   >
     <span class="letters">{word}</span>
@@ -27,11 +29,18 @@ pub view WordCard(word: Str, label: Str, new_pairs: Int = 0, ...button) {
   </button>
 }
 
-// A word that's picked up takes the keyboard and the window to the cards that it could replace.
+// Adds the word to the lesson, or takes it out if it's there. If there's no room for it, it's
+// picked up, or put down again.
 fn choose(word: Str) {
-  game.choose(word)
-  if game.in_hand == word {
-    // Left to itself, the focus would scroll further, and take the list out of the window.
+  if game.lesson.toggled(word) is some(changed) {
+    game.set_lesson(changed)
+  } else if hand.word == word {
+    hand.put_down()
+  } else {
+    hand.pick_up(word)
+
+    // The keyboard and the window go to the cards that it could replace. Left to itself, the focus
+    // would scroll further, and take the list out of the window.
     Window.scroll_into_view("lesson")
     Window.focus("hand")
   }
