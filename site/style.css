@@ -29,9 +29,6 @@ h2 small { margin-left: 0.3em; color: var(--faint); font: 400 0.85rem var(--font
 .confirm { background: var(--panel) }
 .confirm h2 { margin-bottom: 14px; overflow-wrap: anywhere }
 
-/* The notice of a failed save has a Dismiss button of its own. */
-.toast[data-kind="error"] .toast-dismiss { display: none }
-
 .panel {
   display: flex;
   flex-direction: column;

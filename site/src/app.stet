@@ -1,7 +1,6 @@
 import icons { Icon }
 import widgets/dialog
 import widgets/shortcuts
-import widgets/toasts
 import widgets/tooltips
 import ./address { address_of }
 import ./drawings { Banana }
@@ -10,7 +9,9 @@ import ./hand
 import ./help { Help }
 import ./picker { Picker }
 import ./puzzle { built_in_place }
+import ./saving { Notices }
 import ./scoreboard { Scoreboard }
+import ./sentences
 import ./target_keys { TargetKeys }
 import ./tray { Tray }
 import ./typing_room { TypingRoom }
@@ -18,7 +19,7 @@ import ./web { Web }
 import ./word_bank { WordBank }
 
 // A sentence that has words is only forgotten once the player has agreed.
-claim before game.forget(_) { dialog.confirm returned true }
+claim before sentences.forget(_) { dialog.confirm returned true }
 
 type Shortcut = undo | redo | put_down
 
@@ -38,7 +39,7 @@ view Page() {
     <Masthead/>
     <Game/>
     <dialog.ConfirmDialog/>
-    <toasts.ToastList/>
+    <Notices/>
     <tooltips.Tooltips/>
   </div>
 }
@@ -59,7 +60,7 @@ fn commands() -> List<shortcuts.Command<Shortcut>> {
 
 view Game() {
   <main>
-    if game.is_save_unreadable {
+    if saving.is_unreadable {
       <p class="alert warning" role="alert">
         "Your saved lessons couldn't be read, so this is a fresh start."
       </p>
@@ -92,7 +93,7 @@ view Masthead() {
   var is_picking = false
   var is_helping = false
 
-  live bananas = game.built_in_puzzles.sum(puzzle => game.progress.bananas(puzzle))
+  live bananas = game.built_in_puzzles.sum(puzzle => saving.progress.bananas(puzzle))
 
   <header class="masthead">
     <hgroup>

@@ -4,7 +4,9 @@ import widgets/dialog
 import ./address { address_of }
 import ./drawings { Banana }
 import ./game
-import ./puzzle { Puzzle, first_puzzle, is_built_in }
+import ./puzzle { Puzzle, first_puzzle }
+import ./saving
+import ./sentences
 import ./targets { puzzle_for }
 import ./wording { one_in }
 
@@ -13,8 +15,6 @@ data Row { place: Int, sentence: Text }
 
 pub view Picker(on.close) {
   var editing: Row? = none
-
-  live own_targets = game.progress.by_target.keys().filter(target => not is_built_in(target))
 
   fn stop_editing(sentence: Str) {
     Window.focus(edit_button_id(sentence))
@@ -31,10 +31,10 @@ pub view Picker(on.close) {
       for puzzle in game.built_in_puzzles key puzzle.target() {
         <TargetLink target={puzzle.target()} on.follow={on.close()}>
           <small>"Coach: {one_in(puzzle.par)}"</small>
-          <Bunch earned={game.progress.bananas(puzzle)}/>
+          <Bunch earned={saving.progress.bananas(puzzle)}/>
         </TargetLink>
       }
-      for place, target in listed(@own_targets, @editing) key target {
+      for place, target in listed(sentences.own, @editing) key target {
         if @editing?.sentence == target {
           <Editor sentence={target} on.save={on.close()} on.stop={stop_editing(target)}/>
         } else {
@@ -52,12 +52,12 @@ pub view Picker(on.close) {
 
 // The text box stays where it is, with what's been typed, even if another tab takes its sentence.
 fn listed(own_targets: [Text], editing: Row?) -> List<Text> {
-  var sentences: List<Text> = own_targets
-  if editing is some(row) and not sentences.has(row.sentence) {
-    sentences.insert(min(row.place, sentences.size), row.sentence)
+  var shown: List<Text> = own_targets
+  if editing is some(row) and not shown.has(row.sentence) {
+    shown.insert(min(row.place, shown.size), row.sentence)
   }
 
-  sentences
+  shown
 }
 
 view OwnCard(sentence: Str, on.follow, on.reword) {
@@ -120,7 +120,7 @@ view Editor(sentence: Str, on.save, on.stop) {
       return
     }
 
-    game.reword(sentence, puzzle) catch refusal {
+    sentences.reword(sentence, puzzle) catch refusal {
       @check.set_problem(refusal.message())
       return
     }
@@ -150,7 +150,7 @@ view Editor(sentence: Str, on.save, on.stop) {
 action remove(sentence: Text) {
   skip if running
 
-  if not game.forget_if_untaught(sentence) {
+  if not sentences.forget_if_untaught(sentence) {
     is_agreed = await dialog.confirm(
       "Remove {sentence}?",
       detail: "Its lesson and its best lesson will be forgotten too.",
@@ -159,7 +159,7 @@ action remove(sentence: Text) {
     )
 
     if not is_agreed { return }
-    game.forget(sentence)
+    sentences.forget(sentence)
   }
 
   if game.target == sentence { router.replace(address_of(first_puzzle().target())) }
@@ -189,7 +189,7 @@ view OwnTarget(on.accept) {
 
   fn submit() {
     puzzle = @check.puzzle_of(@written) else return
-    game.keep_target(puzzle.target())
+    sentences.keep(puzzle.target())
     router.push(address_of(puzzle.target()))
     on.accept()
   }

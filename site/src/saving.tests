@@ -115,17 +115,17 @@ test "every sentence that's written is kept, and no word goes without having bee
 
   rng.shuffle(edit turns)
 
-  var progress = Progress {}, playing = "THE CAT SAT", written = List<Text>()
-  progress.record(built_in()[0].coach)
-  progress.record(Lesson(playing, words_of("BAT DO")))
+  var save = Progress {}, playing = "THE CAT SAT", written = List<Text>()
+  save.record(built_in()[0].coach)
+  save.record(Lesson(playing, words_of("BAT DO")))
   tab = open_tab("/")
-  another_tab_saves(tab, progress)
+  another_tab_saves(tab, save)
 
   for at, turn in turns {
     if turn.oversleeps {
-      progress = saved_in(tab)
-      progress.record(Lesson(playing, [all_words[at]] + progress.lesson(playing).words))
-      another_tab_saves(tab, progress, is_heard: false)
+      save = saved_in(tab)
+      save.record(Lesson(playing, [all_words[at]] + save.lesson(playing).words))
+      another_tab_saves(tab, save, is_heard: false)
     }
 
     seen = words_of(lesson_shown(tab))
