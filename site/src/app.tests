@@ -1,7 +1,31 @@
-import test_tabs { BrowserTab, css, open_tab, wait }
+import test_tabs { BrowserTab, becomes_true, css, open_tab, wait }
 import ./helpers { fraction_shown, is_in_window, lesson_shown, target_shown, teach, text_of }
 
 with test_tabs
+
+test "README.md's first game goes as it says" {
+  set_time_limit(120s)
+  tab = open_tab("/")
+  expect target_shown(tab) == "THECATSAT" and text_of(tab, ".headline") == "Impossible"
+  missing = tab.texts(css(".missing-pairs button"))
+  expect missing.size == 10 and missing.has("T→H") and missing.has("E→end")
+
+  // It doesn't search, so each word has to be on the first list.
+  for word in ["THAT", "CAKE", "SAME"] { tab.click("Add {word}") }
+  expect text_of(tab, ".missing-pairs button") == "H→E"
+  tab.click("Add THEM")
+
+  // THE is 2/4·2/3·1/2·2/3, and CAT and SAT are each 1/4·1·1/3·1/3.
+  expect fraction_shown(tab) == "1/11,664"
+  for word in ["BAT", "CAME", "HEAT", "SAFE"] { tab.click("Add {word}") }
+  expect fraction_shown(tab) == "9/49,000" and text_of(tab, ".headline") == "about 1 in 5,444"
+  expect text_of(tab, ".goal") == "You've matched the old coach!"
+  expect text_of(tab, ".harvest") == "3 of 27"
+
+  tab.click("Set the monkey typing")
+  expect becomes_true(60s, () => not tab.is_visible("Stop"))
+  expect tab.texts(css(".hit")).has("THE CAT SAT") and tab.is_visible("Next target")
+}
 
 test "words go into the lesson, and come out from the tray or the list" {
   tab = open_tab("/")
